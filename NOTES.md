@@ -1,0 +1,21 @@
+# Notes
+
+## Open questions about the spec
+- **Is a date enough?** Records have no time of day, so two on one date could have come in either
+  order, and the answer assumes the worse one. A failed check and a recalibration on the same date
+  therefore leave the instrument in doubt, as does a recalibration against a standard on the day
+  that the standard was itself put right. A sound calibration on a later date ends that doubt.
+- **Does a failed calibration also put the instrument right?** Only if its result is `adjusted`.
+  After `fail`, the doubt runs on.
+- **Does a failure count if the standard that found it was in doubt?** It does here, since either
+  of the two could be the one that's wrong.
+
+## Rules that must always hold
+1. No measurement that's in doubt is left off my list.
+2. Doubt reaches back to the failed instrument's last defensible check and no further, and runs
+   forward until it's soundly recalibrated. Nothing outside that is on my list.
+3. A check or a calibration only counts if its own standard was free of doubt on that date.
+4. Whatever was calibrated against a doubtful standard is in doubt too, however many links away.
+5. Each measurement on my list comes with a real chain of records that ends at a failure.
+6. I get the same answer whatever order the records were entered in.
+7. A record that can't be understood stops the run. It's never skipped or guessed at.
