@@ -1,0 +1,75 @@
+// The records that a lab keeps, and the store that holds them.
+import time { Date }
+
+// Names an instrument or a record. Names are compared exactly, so one that has a space at either
+// end or an invisible character is refused: it would look like another, and break a chain unseen.
+pub type Name = Text where is_name(it), "must be printable text, with no space at either end"
+
+pub fn is_name(text: Str) -> Bool {
+  chars = text.char_list()
+  (some(first), some(last)) = (chars.first(), chars.last()) else return false
+  not first.is_space() and not last.is_space() and not chars.any(is_invisible)
+}
+
+// Control characters, direction marks, and the zero-width spaces that come along with pasted text.
+fn is_invisible(c: Char) -> Bool {
+  c.is_unsafe_to_print() or c is '\u{200b}' | '\u{2060}' | '\u{feff}'
+}
+
+// What a comparison was, and how it came out. An adjusted calibration found the instrument out of
+// tolerance and left it within tolerance, so it's both a failure and a recalibration.
+pub table Outcome      | is_calibration: Bool | is_failure: Bool | leaves_in_tolerance: Bool {
+  passed_calibration   | true                 | false            | true
+  adjusted_calibration | true                 | true             | true
+  failed_calibration   | true                 | true             | false
+  passed_check         | false                | false            | true
+  failed_check         | false                | true             | false
+}
+
+// A calibration or a check of `instrument` against `standard`.
+pub data Comparison {
+  id: Name,
+  date: Date,
+  instrument: Name,
+  standard: Name,
+  outcome: Outcome,
+  note: Text = "",
+}
+
+pub data Measurement { id: Name, date: Date, instrument: Name, note: Text = "" }
+
+pub type Record = comparison(Comparison) | measurement(Measurement)
+
+pub fn Record.id(self) -> Str {
+  match self {
+    :comparison(comparison) => comparison.id
+    :measurement(measurement) => measurement.id
+  }
+}
+
+// Why a record wasn't stored.
+pub table Refusal | message: Str {
+  id_in_use       | "a different record has the same id"
+  own_standard    | "an instrument can't be its own standard"
+}
+
+// A lab's records, by id. Two labs are equal if they have the same records, entered in any order.
+pub type Lab { pub readonly records: Map<Text, Record> }
+
+pub Lab is Equal
+
+pub fn Lab.new() -> Lab { Lab { records: Map() } }
+
+// Stores a record. One that's already there counts once, so overlapping exports can be combined.
+pub fn Lab.add(edit self, take record: Record) {
+  if record is :comparison(comparison) and comparison.instrument == comparison.standard {
+    fail Refusal.own_standard
+  }
+
+  id = copy record.id()
+  if @records.get(id) is some(stored) and stored != record { fail Refusal.id_in_use }
+  @records[id] = record
+}
+
+// Returns the records in the order of their ids, which hides the order that they were entered in.
+pub fn Lab.in_id_order(self) -> List<Record> { @records.values().sorted_by(record => record.id()) }
