@@ -1,0 +1,90 @@
+import ./samples { compared, lab_of, measured }
+
+const header = "id,date,kind,instrument,standard,result\n"
+
+test "each kind of row is read" {
+  rows = """
+    a,2026-01-01,calibration,gauge,block,pass
+    b,2026-01-02,calibration,gauge,block,adjusted
+    c,2026-01-03,calibration,gauge,block,fail
+    d,2026-01-04,check,gauge,block,pass
+    e,2026-01-05,check,gauge,block,fail
+    f,2026-01-06,measurement,gauge,,
+    """
+  expect read(header + rows).in_id_order() == [
+    compared("a", 1, "gauge", :passed_calibration, "block"),
+    compared("b", 2, "gauge", :adjusted_calibration, "block"),
+    compared("c", 3, "gauge", :failed_calibration, "block"),
+    compared("d", 4, "gauge", :passed_check, "block"),
+    compared("e", 5, "gauge", :failed_check, "block"),
+    measured("f", 6, "gauge"),
+  ]
+}
+
+test "a spreadsheet's export is read" {
+  text = "\u{feff}Date;ID;Technician; Kind ;Instrument;Result;Standard\r\n"
+    + ";;;;;;\r\n2026-01-05;a;Ann;Check; gauge\u{a0};FAIL;block\r\n"
+  expect read(text) == lab_of([compared("a", 5, "gauge", :failed_check, "block")])
+}
+
+test "a second file adds to the first" {
+  first = read(header + "a,2026-01-01,measurement,gauge,,")
+  expect read(header + "b,2026-01-02,measurement,gauge,,", first)
+    == lab_of([measured("a", 1, "gauge"), measured("b", 2, "gauge")])
+}
+
+test "a bad row is refused, with its line and the reason" {
+  (row, reason) = each(
+    ("b,2026-02-30,check,gauge,block,pass", "the date must be a real one, written as YYYY-MM-DD"),
+    ("b,01/02/2026,check,gauge,block,pass", "the date must be a real one, written as YYYY-MM-DD"),
+    ("b,2026-01-01,repair,gauge,block,pass", "the kind must be calibration, check or measurement"),
+    (
+      "b,2026-01-01,check,gauge,block,adjusted",
+      "the result must be pass or fail, or adjusted for a calibration",
+    ),
+    (
+      "b,2026-01-01,calibration,gauge,block,",
+      "the result must be pass or fail, or adjusted for a calibration",
+    ),
+    ("b,2026-01-01,measurement,gauge,block,", "a measurement has no standard and no result"),
+    ("b,2026-01-01,measurement,gauge,,fail", "a measurement has no standard and no result"),
+    (",2026-01-01,check,gauge,block,pass", "the id is missing"),
+    ("b,2026-01-01,check, ,block,pass", "the instrument is missing"),
+    ("b,2026-01-01,check,gauge,,pass", "the standard is missing"),
+    ("b,2026-01-01,check,ga\u{200b}uge,block,pass", "the instrument has an invisible character"),
+    ("b,2026-01-01,check,gauge,gauge,pass", "an instrument can't be its own standard"),
+    ("a,2026-01-02,measurement,gauge,,", "a different record has the same id"),
+    ("b,2026-01-01,check,\"gauge,block,pass", "a quote isn't closed"),
+  )
+  expect read("{header}a,2026-01-01,measurement,gauge,,\n{row}\n") fails BadLine { line: 3, reason }
+}
+
+expect read(header + "a,2026-01-01,check,gauge,block\n") fails BadLine { line: 2, .. }
+expect read("") fails BadLine { line: 1, reason: "there's no id column" }
+
+expect read("id,date,kind,instrument,standard\n") fails BadLine {
+  line: 1,
+  reason: "there's no result column",
+}
+
+test "what's written reads back the same" (rows: List<(Date, Outcome?, Text)>) {
+  var lab = Lab.new()
+  for index, (date, outcome, text) in rows {
+    (id, instrument, note) = ("r{index}", "gauge; \"{index}\", left", unicode.trim(text))
+    lab.add(match outcome {
+      some(outcome_) =>
+        :comparison(Comparison { id, date, instrument, standard: "=1", outcome: outcome_, note })
+      none => :measurement(Measurement { id, date, instrument, note })
+    })
+  }
+
+  expect read(write(lab)) == lab
+}
+
+test "a damaged file is read or refused, and never panics" (position: u8, new_byte: u8?) {
+  var file =
+    copy "{header}a,2026-01-01,check,\"gauge\",block,pass\nb,2026-01-02,measurement,g,,".bytes
+  index = Int(position) % file.size
+  if new_byte is some(byte) { file[index] = byte } else { file.truncate(index) }
+  _ = read(file.utf8_lossy()) catch _ { return }
+}
