@@ -1,0 +1,48 @@
+// Dates in the lives of many instruments, kept in order so that they can be searched.
+import time { Date }
+
+// An instrument on a date. Points are ordered by instrument, and then by date.
+pub data Point { instrument: Text, date: Date }
+
+pub Point is Ordered
+
+// A stretch of one instrument's life. Both ends are in it, and an end that's none is open.
+pub data Period { instrument: Text, first: Date?, last: Date? }
+
+pub type Timeline { pub readonly points: List<Point> } where points.is_sorted()
+
+pub fn Timeline.of(points: [Point]) -> Timeline { Timeline { points: points.sorted() } }
+
+// Returns the instrument's latest date that's earlier than `date`.
+pub fn Timeline.last_before(self, instrument: Str, date: Date) -> Date? {
+  point = try @points.get(@count_before(instrument, date) - 1)
+  if point.instrument == instrument { point.date } else { none }
+}
+
+// Returns the instrument's earliest date that's later than `date`.
+pub fn Timeline.first_after(self, instrument: Str, date: Date) -> Date? {
+  point = try @points.get(@count_through(instrument, date))
+  if point.instrument == instrument { point.date } else { none }
+}
+
+// Returns where the points in the period start and end.
+pub fn Timeline.span(self, period: Period) -> (Size, Size) {
+  start = @count_before(period.instrument, period.first)
+  (start, @count_through(period.instrument, period.last))
+}
+
+// Counts the points that come before a period that starts on `first`.
+fn Timeline.count_before(self, instrument: Str, first: Date?) -> Size {
+  @points.partition_point(
+    point => point.instrument < instrument
+      or (point.instrument == instrument and first is some(date) and point.date < date)
+  )
+}
+
+// Counts the points that don't come after a period that ends on `last`.
+fn Timeline.count_through(self, instrument: Str, last: Date?) -> Size {
+  @points.partition_point(
+    point => not (point.instrument > instrument
+      or (point.instrument == instrument and last is some(date) and point.date > date))
+  )
+}
