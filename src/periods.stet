@@ -1,0 +1,41 @@
+// Works out where a doubtful period starts and ends, given which comparisons can be relied on.
+//
+// Records on one date could have come in either order. So a period includes the dates at both of
+// its ends, and a comparison on the date of a failure doesn't bound that failure's doubt.
+import ./records { Comparison }
+import ./timeline { Period, Point, Timeline }
+
+// A comparison is sound if its standard was free of doubt on its date. It may still have failed.
+pub data Verdict { comparison: Comparison, is_sound: Bool }
+
+// The dates at which doubt stops. A sound recalibration is also a defensible check.
+pub type Bounds { defensible_checks: Timeline, recalibrations: Timeline }
+
+pub fn Bounds.of(verdicts: [Verdict]) -> Bounds {
+  var checks = List<Point>(), recalibrations = List<Point>()
+  for Verdict { comparison, is_sound } in verdicts {
+    if not (is_sound and comparison.outcome.leaves_in_tolerance) { continue }
+    point = Point { instrument: comparison.instrument, date: comparison.date }
+    checks.push(point)
+    if comparison.outcome.is_calibration { recalibrations.push(point) }
+  }
+
+  Bounds { defensible_checks: Timeline.of(checks), recalibrations: Timeline.of(recalibrations) }
+}
+
+// Returns the period that a failure puts in doubt.
+pub fn Bounds.failure_period(self, failure: Verdict) -> Period {
+  Comparison { instrument, date, outcome, .. } = failure.comparison
+  is_put_right = outcome is :adjusted_calibration and failure.is_sound
+  Period {
+    instrument,
+    first: @defensible_checks.last_before(instrument, date),
+    last: if is_put_right { date } else { @recalibrations.first_after(instrument, date) },
+  }
+}
+
+// Returns the period that a calibration against a doubtful standard puts in doubt.
+pub fn Bounds.inherited_period(self, calibration: Comparison) -> Period {
+  Comparison { instrument, date, .. } = calibration
+  Period { instrument, first: date, last: @recalibrations.first_after(instrument, date) }
+}
