@@ -13,6 +13,13 @@ pub type Timeline { pub readonly points: List<Point> } where points.is_sorted()
 
 pub fn Timeline.of(points: [Point]) -> Timeline { Timeline { points: points.sorted() } }
 
+// Keeps each point's position, so that it can stand for the same position in another list.
+pub fn Timeline.of_sorted(take points: List<Point>) -> Timeline {
+  require points.is_sorted()
+
+  Timeline { points }
+}
+
 // Returns the instrument's latest date that's earlier than `date`.
 pub fn Timeline.last_before(self, instrument: Str, date: Date) -> Date? {
   point = try @points.get(@count_before(instrument, date) - 1)
