@@ -1,3 +1,6 @@
+import random
+import ./model
+import ./records { Outcome }
 import ./samples { compared, lab_of, measured }
 
 // Measures with `instrument` on each of days 1 to 30, and returns the days that are in doubt.
@@ -91,4 +94,68 @@ test "a chain runs from the measurement's instrument to the nearest failure" {
     compared("own-failure", 7, "gauge", :failed_check, "national"),
   ]))
   expect chain_ids(impact) == [["gauge", "block", "failure"], ["own-failure"]]
+}
+
+fn days_in(impact: Impact) -> model.Days {
+  Set.of(
+    impact.findings.map(
+      finding => (copy finding.measurement.instrument, finding.measurement.date.day_of_year())
+    )
+  )
+}
+
+test "the findings match the model's" {
+  var rng = random.new(each(0..1000))
+  events = model.random_events(edit rng)
+  impact = find(lab_of(model.records_of(events)))
+  expected = model.in_doubt(events)
+  expect days_in(impact) == expected
+  expect impact.findings.size == expected.size
+}
+
+test "the order of entry changes nothing, not even which chain is shown" {
+  var rng = random.new(each(0..300))
+  var entries = model.records_of(model.random_events(edit rng))
+  before = find(lab_of(entries))
+  rng.shuffle(edit entries)
+  expect find(lab_of(entries)) == before
+}
+
+// This knows nothing of the rules of doubt. Instruments drift in secret, a comparison passes if the
+// two are off by the same amount, and an adjustment copies the standard's error. The records keep
+// only the dates, and a final audit against a true standard catches whatever is still off.
+test "in a lab whose true errors are known, every wrong measurement is found" {
+  var rng = random.new(each(0..1000))
+  var errors = Map.of(model.instruments + ["national"], name => (name, 0))
+  var entries = List<Record>(), wrong = List<Text>()
+  for step in 1..=80 {
+    (id, on, instrument) = ("r{step}", 1 + step / 4, model.pick(edit rng, model.instruments))
+    standard = model.pick(edit rng, errors.keys().filter(name => name != instrument))
+    agrees = errors[instrument] == errors[standard]
+    match rng.below(20) {
+      0 => errors[instrument] = step
+      1..=6 => {
+        outcome: Outcome = if agrees { :passed_check } else { :failed_check }
+        entries.push(compared(id, on, instrument, outcome, standard))
+      }
+      7..=12 => {
+        outcome: Outcome = if agrees { :passed_calibration } else { :adjusted_calibration }
+        entries.push(compared(id, on, instrument, outcome, standard))
+        errors[instrument] = errors[standard]
+      }
+      else => {
+        entries.push(measured(id, on, instrument))
+        if errors[instrument] != 0 { wrong.push(id) }
+      }
+    }
+  }
+
+  for name, error in errors {
+    if error != 0 {
+      entries.push(compared("audit-{name}", 30, name, :failed_check, "national"))
+    }
+  }
+
+  found = find(lab_of(entries)).findings.map(finding => copy finding.measurement.id)
+  expect wrong.filter(id => not found.has(id)) == []
 }
