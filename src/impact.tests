@@ -123,17 +123,21 @@ test "the order of entry changes nothing, not even which chain is shown" {
 
 // This knows nothing of the rules of doubt. Instruments drift in secret, a comparison passes if the
 // two are off by the same amount, and an adjustment copies the standard's error. The records keep
-// only the dates, and a final audit against a true standard catches whatever is still off.
+// only the dates. A final audit catches the instruments that drifted, but not those that copied
+// an error, which have to be traced.
 test "in a lab whose true errors are known, every wrong measurement is found" {
   var rng = random.new(each(0..1000))
   var errors = Map.of(model.instruments + ["national"], name => (name, 0))
-  var entries = List<Record>(), wrong = List<Text>()
+  var entries = List<Record>(), wrong = List<Text>(), drifted = Set<Text>()
   for step in 1..=80 {
     (id, on, instrument) = ("r{step}", 1 + step / 4, model.pick(edit rng, model.instruments))
     standard = model.pick(edit rng, errors.keys().filter(name => name != instrument))
     agrees = errors[instrument] == errors[standard]
     match rng.below(20) {
-      0 => errors[instrument] = step
+      0 => {
+        errors[instrument] = step
+        drifted.add(instrument)
+      }
       1..=6 => {
         outcome: Outcome = if agrees { :passed_check } else { :failed_check }
         entries.push(compared(id, on, instrument, outcome, standard))
@@ -142,6 +146,7 @@ test "in a lab whose true errors are known, every wrong measurement is found" {
         outcome: Outcome = if agrees { :passed_calibration } else { :adjusted_calibration }
         entries.push(compared(id, on, instrument, outcome, standard))
         errors[instrument] = errors[standard]
+        if not agrees { _ = drifted.swap_remove(instrument) }
       }
       else => {
         entries.push(measured(id, on, instrument))
@@ -150,10 +155,8 @@ test "in a lab whose true errors are known, every wrong measurement is found" {
     }
   }
 
-  for name, error in errors {
-    if error != 0 {
-      entries.push(compared("audit-{name}", 30, name, :failed_check, "national"))
-    }
+  for name in drifted {
+    entries.push(compared("audit-{name}", 30, name, :failed_check, "national"))
   }
 
   found = find(lab_of(entries)).findings.map(finding => copy finding.measurement.id)
