@@ -73,3 +73,20 @@ pub fn Lab.add(edit self, take record: Record) {
 
 // Returns the records in the order of their ids, which hides the order that they were entered in.
 pub fn Lab.in_id_order(self) -> List<Record> { @records.values().sorted_by(record => record.id()) }
+
+// Returns the instruments and standards that records name but that have no calibration, sorted.
+pub fn Lab.uncalibrated(self) -> List<Text> {
+  var named = Set<Text>(), calibrated = Set<Text>()
+  for _, record in @records {
+    match record {
+      :measurement(measurement) => named.add(measurement.instrument)
+      :comparison(comparison) => {
+        named.add(comparison.instrument)
+        named.add(comparison.standard)
+        if comparison.outcome.is_calibration { calibrated.add(comparison.instrument) }
+      }
+    }
+  }
+
+  named.difference(calibrated).keys().sorted()
+}

@@ -20,5 +20,15 @@ test "a refused record changes nothing" {
   expect lab.in_id_order() == [record]
 }
 
+test "a misspelled name is listed as uncalibrated, wherever it's used" {
+  lab = lab_of([
+    compared("a", 1, "gauge", :passed_calibration, "national"),
+    compared("b", 2, "guage", :failed_check, "national"),
+    measured("c", 3, "Gauge"),
+    measured("d", 3, "gauge"),
+  ])
+  expect lab.uncalibrated() == ["Gauge", "guage", "national"]
+}
+
 expect is_name(each("G", "Gauge block 7", "Meßuhr"))
 expect not is_name(each("", " G", "G ", "G\u{a0}", "G\n7", "G\u{200b}7", "G\u{202e}7"))
