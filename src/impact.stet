@@ -18,10 +18,24 @@ pub type Impact {
 }
 
 // Finds every measurement that's in doubt because of any failure.
-pub fn find(lab: Lab) -> Impact {
-  entries = lab.in_id_order()
+pub fn find(lab: Lab) -> Impact { follow(lab.in_id_order(), only: none) }
+
+// The failure for an id that isn't a failed check's or a failed or adjusted calibration's.
+pub data NotAFailure {}
+
+// Finds the measurements that one failure has a part in. The other failures still count in deciding
+// which comparisons are sound.
+pub fn find_for(lab: Lab, failure_id: Str) -> Impact {
+  some(:comparison(named)) = lab.records.get(failure_id) else fail NotAFailure {}
+  if not named.outcome.is_failure { fail NotAFailure {} }
+  follow(lab.in_id_order(), only: failure_id)
+}
+
+fn follow(entries: [Record], only: Str?) -> Impact {
   verdicts = judge(comparisons_in(entries))
-  links = spread.spread(verdicts, failures_in(verdicts)).links
+  failures =
+    failures_in(verdicts).filter(failure => only is none or only == failure.comparison.id[..])
+  links = spread.spread(verdicts, failures).links
   findings = findings_for(measurements_in(entries), links)
   Impact { verdicts, links, findings }
 }
@@ -34,7 +48,7 @@ pub fn Impact.chain(self, finding: Finding) -> List<Link> {
     chain.push(@links[at])
     match @links[at].cause {
       :failure => return chain
-      :inherited(source) => at = source
+      :inherited(source) | :undermined(source, _) => at = source
     }
   }
 }

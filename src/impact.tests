@@ -96,6 +96,21 @@ test "a chain runs from the measurement's instrument to the nearest failure" {
   expect chain_ids(impact) == [["gauge", "block", "failure"], ["own-failure"]]
 }
 
+test "one failure's findings leave out another's, unless it widens that one's doubt" {
+  lab = lab_of([
+    compared("cleared", 2, "gauge", :passed_check, "national"),
+    measured("before-check", 3, "gauge"),
+    compared("undermined", 5, "gauge", :passed_check, "block"),
+    measured("after-check", 6, "gauge"),
+    compared("gauge-fails", 8, "gauge", :failed_check, "national"),
+    compared("block-fails", 9, "block", :failed_check, "national"),
+  ])
+  expect chain_ids(find_for(lab, "gauge-fails")) == [["gauge-fails"], ["gauge-fails"]]
+  expect chain_ids(find_for(lab, "block-fails")) == [["undermined", "block-fails"]]
+  expect find_for(lab, "block-fails").findings[0].measurement.id == "before-check"
+  expect find_for(lab, each("cleared", "after-check", "unknown")) fails NotAFailure {}
+}
+
 fn days_in(impact: Impact) -> model.Days {
   Set.of(
     impact.findings.map(
@@ -111,6 +126,32 @@ test "the findings match the model's" {
   expected = model.in_doubt(events)
   expect days_in(impact) == expected
   expect impact.findings.size == expected.size
+}
+
+test "one failure's findings have all that would be clear without it, and together they're all" {
+  var rng = random.new(each(0..300))
+  events = model.random_events(edit rng)
+  lab = lab_of(model.records_of(events))
+  all = model.in_doubt(events)
+  var together = model.Days()
+  for failure in events.filter(event => event.outcome.is_failure) {
+    impact = find_for(lab, failure.id)
+    expect chain_ids(impact).all(ids => ids.last() == failure.id)
+
+    had_it_passed = events.map(event => if event != failure {
+      event
+    } else {
+      model.Event {
+        ..event,
+        outcome: if event.outcome.is_calibration { :passed_calibration } else { :passed_check },
+      }
+    })
+
+    expect days_in(impact).has_all(all.difference(model.in_doubt(had_it_passed)))
+    together.add_all(days_in(impact))
+  }
+
+  expect together == all
 }
 
 test "the order of entry changes nothing, not even which chain is shown" {

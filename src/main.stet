@@ -1,4 +1,4 @@
-// caltrace FILE...
+// caltrace [--failure ID] FILE...
 //
 // Reads a lab's records, and prints the measurements that its failures put in doubt.
 import cli
@@ -11,12 +11,13 @@ import ./report
 
 // Lists the measurements that a failed calibration or check puts in doubt.
 data Options {
-  files: Files,  // the lab's records, as CSV
+  failure: Text?,  // follow only the failure whose record has this id
+  files: Files,    // the lab's records, as CSV
 }
 
 type Files = List<cli.File> where it.size > 0
 
-Options is cli.Cli { files as "FILE" }
+Options is cli.Cli { failure as "--failure ID", files as "FILE" }
 
 type BadInput { message: Text }
 
@@ -38,7 +39,13 @@ fn main() -> u8 {
     return io.report(2, "caltrace: {system.unquoted_line(e.message)}")
   }
 
-  found = impact.find(lab)
+  found = match options.failure {
+    none => impact.find(lab)
+    some(id) => impact.find_for(lab, id) catch _ {
+      return io.report(2, "caltrace: no failure on record has the id {id}")
+    }
+  }
+
   io.with_stdout(add => report.write(lab, found, line => add("{line}\n"))) catch e {
     return io.report(3, "caltrace: the report is incomplete: {e}")
   }

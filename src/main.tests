@@ -28,6 +28,30 @@ test "files are combined in any order, and doubt exits with 1" with scenarios {
   })
 }
 
+test "--failure follows one failure, through a check that it undermines" with scenarios {
+  with_tool(() => {
+    write_file(
+      "more.csv",
+      header
+        + "K2,2026-01-03,check,scale,national,fail\n"
+        + "K3,2026-01-01,check,scale,gauge,pass\nM2,2025-12-01,measurement,scale,,\n",
+    )
+    expect run_command("--failure K2 work.csv checks.csv more.csv").stdout
+      .starts_with("In doubt: 1 of 2 measurements\n")
+
+    run = run_command("--failure K1 work.csv checks.csv more.csv")
+    expect run.stdout.starts_with("In doubt: 2 of 2 measurements\n")
+    expect run.stdout.contains(
+      "K3  scale passed a check against gauge, which doesn't limit its failure on 2026-01-03"
+        + " (in doubt from its first use to 2026-01-01)\n    2026-01-03  K1  gauge failed a check"
+    )
+
+    id = each("K3", "M1", "K9")
+    expect run_command("--failure {id} work.csv more.csv")
+      == CommandResult { exit_code: 2, stderr: "caltrace: no failure on record has the id {id}\n" }
+  })
+}
+
 test "bad input exits with 2, and prints no partial report" with scenarios {
   with_tool(() => {
     write_file("clash.csv", header + "\nM1,2026-01-09,measurement,gauge,,\n")

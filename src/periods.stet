@@ -2,25 +2,32 @@
 //
 // Records on one date could have come in either order. So a period includes the dates at both of
 // its ends, and a comparison on the date of a failure doesn't bound that failure's doubt.
+import time { Date }
 import ./records { Comparison }
 import ./timeline { Period, Point, Timeline }
 
 // A comparison is sound if its standard was free of doubt on its date. It may still have failed.
 pub data Verdict { comparison: Comparison, is_sound: Bool }
 
-// The dates at which doubt stops. A sound recalibration is also a defensible check.
-pub type Bounds { defensible_checks: Timeline, recalibrations: Timeline }
+// The dates at which doubt starts and stops. A sound recalibration is also a defensible check.
+pub type Bounds { failures: Timeline, defensible_checks: Timeline, recalibrations: Timeline }
 
 pub fn Bounds.of(verdicts: [Verdict]) -> Bounds {
-  var checks = List<Point>(), recalibrations = List<Point>()
+  var failures = List<Point>(), checks = List<Point>(), recalibrations = List<Point>()
   for Verdict { comparison, is_sound } in verdicts {
-    if not (is_sound and comparison.outcome.leaves_in_tolerance) { continue }
     point = Point { instrument: comparison.instrument, date: comparison.date }
-    checks.push(point)
-    if comparison.outcome.is_calibration { recalibrations.push(point) }
+    if comparison.outcome.is_failure { failures.push(point) }
+    if is_sound and comparison.outcome.leaves_in_tolerance {
+      checks.push(point)
+      if comparison.outcome.is_calibration { recalibrations.push(point) }
+    }
   }
 
-  Bounds { defensible_checks: Timeline.of(checks), recalibrations: Timeline.of(recalibrations) }
+  Bounds {
+    failures: Timeline.of(failures),
+    defensible_checks: Timeline.of(checks),
+    recalibrations: Timeline.of(recalibrations),
+  }
 }
 
 // Returns the period that a failure puts in doubt.
@@ -38,4 +45,14 @@ pub fn Bounds.failure_period(self, failure: Verdict) -> Period {
 pub fn Bounds.inherited_period(self, calibration: Comparison) -> Period {
   Comparison { instrument, date, .. } = calibration
   Period { instrument, first: date, last: @recalibrations.first_after(instrument, date) }
+}
+
+// If a later failure of the same instrument reaches back past `pass`, returns that failure's date,
+// and the period that `pass` would have cleared if it had been sound.
+pub fn Bounds.uncleared_period(self, pass: Comparison) -> (Date, Period)? {
+  Comparison { instrument, date, .. } = pass
+  failed_on = try @failures.first_after(instrument, date)
+  first = @defensible_checks.last_before(instrument, failed_on)
+  if first is some(checked_on) and checked_on >= date { return none }
+  (failed_on, Period { instrument, first, last: date })
 }

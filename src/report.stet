@@ -42,13 +42,14 @@ fn describe_finding(finding: Finding) -> Text {
 
 fn describe_link(link: Link) -> Text {
   made = link.comparison
-  action = match link.cause {
-    :failure => describe_outcome(made.outcome)
-    :inherited(_) => "was calibrated"
+  outcome = "{describe_outcome(made.outcome)} against {made.standard}"
+  event = match link.cause {
+    :failure => outcome
+    :inherited(_) => "was calibrated against {made.standard}"
+    :undermined(_, failed_on) => "{outcome}, which doesn't limit its failure on {failed_on}"
   }
 
-  "{made.date}  {made.id}  {made.instrument} {action} against {made.standard}"
-    + " (in doubt {describe_period(link.period)})"
+  "{made.date}  {made.id}  {made.instrument} {event} (in doubt {describe_period(link.period)})"
 }
 
 table describe_outcome(outcome: Outcome) -> Str {

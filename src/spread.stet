@@ -1,4 +1,5 @@
 // Follows doubt from failures through chains of calibrations, given which comparisons are sound.
+import time { Date }
 import ./periods { Bounds, Verdict }
 import ./records { Comparison }
 import ./sweep { Sweep }
@@ -6,7 +7,11 @@ import ./timeline { Period, Point, Timeline }
 
 // Why a comparison puts its instrument in doubt. `source` is the position of the link that had the
 // comparison's standard in doubt.
-pub type Cause = failure | inherited(source: Size)
+pub type Cause =
+  | failure
+  | inherited(source: Size)
+  // It passed, but can't be relied on, so the instrument's own failure reaches back past it.
+  | undermined(source: Size, failed_on: Date)
 
 // One step in a chain: a comparison, and the period that it puts in doubt.
 pub data Link { comparison: Comparison, cause: Cause, period: Period }
@@ -40,6 +45,11 @@ pub fn spread(verdicts: [Verdict], failures: [Verdict]) -> Spread {
       if comparison.outcome.is_calibration {
         period = bounds.inherited_period(comparison)
         links.push(Link { comparison, cause: :inherited(source), period })
+      }
+
+      if not comparison.outcome.is_failure
+          and bounds.uncleared_period(comparison) is some((failed_on, period)) {
+        links.push(Link { comparison, cause: :undermined(source, failed_on), period })
       }
     }
 
