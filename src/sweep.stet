@@ -3,15 +3,46 @@
 
 // Position i has been taken if `skip_to[i] > i`, and then so has every position up to that one.
 pub type Sweep { skip_to: List<Size> }
+  claim every at, next in @skip_to {
+    next <= @skip_to.size and every between in at..next { @skip_to[between] > between }
+  }
 
-pub fn Sweep.new(size: Size) -> Sweep { Sweep { skip_to: List.filled(size, 0) } }
+pub spec fn Sweep.size(self) -> Int { @skip_to.size }
+
+pub spec fn Sweep.is_taken(self, at: Int) -> Bool { 0 <= at < @skip_to.size and @skip_to[at] > at }
+
+pub fn Sweep.new(size: Size) -> Sweep {
+  claim result.size() == size and every at in 0..size { not result.is_taken(at) }
+
+  Sweep { skip_to: List.filled(size, 0) }
+}
 
 // Takes the positions in `start..end` that haven't been taken yet, and returns them in order.
 pub fn Sweep.take_range(edit self, start: Size, end: Size) -> List<Size> {
   require end <= @skip_to.size
+  claim @size() == (old self).size()
+  claim every at in 0..@size() {
+    @is_taken(at) == ((old self).is_taken(at) or start <= at < end)
+  }
+
+  claim every at in result { start <= at < end and not (old self).is_taken(at) }
+  claim every at in start..end { (old self).is_taken(at) or result.has(at) }
 
   var taken = List<Size>(), at: Size = start
   while at < end {
+    invariant start <= at and @skip_to.size == old @skip_to.size
+    invariant every i in 0..@skip_to.size {
+      (@skip_to[i] > i) == ((old @skip_to)[i] > i or start <= i < min(at, end))
+    }
+
+    invariant every i, next in @skip_to {
+      next <= @skip_to.size and every j in i..next { @skip_to[j] > j or at <= j < end }
+    }
+
+    invariant every i in at..@skip_to.size { @skip_to[i] == (old @skip_to)[i] }
+    invariant every i in taken { start <= i < end and (old @skip_to)[i] <= i }
+    invariant every i in start..min(at, end) { (old @skip_to)[i] > i or taken.has(i) }
+
     next = @skip_to[at]
     @skip_to[at] = max(next, end)
     if next > at {
