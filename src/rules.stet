@@ -1,0 +1,99 @@
+// The spec's rules of doubt, written for claims. None of this runs, and it's kept apart from the
+// code that it judges, so that one slip can't change both.
+import time { Date }
+import ./periods { Verdict }
+import ./records { Comparison }
+import ./timeline { Period, Point }
+
+pub spec fn is_failure(comparison: Comparison) -> Bool {
+  comparison.outcome is :failed_check | :failed_calibration | :adjusted_calibration
+}
+
+pub spec fn is_calibration(comparison: Comparison) -> Bool {
+  comparison.outcome is :passed_calibration | :failed_calibration | :adjusted_calibration
+}
+
+pub spec fn is_sound_recalibration(verdict: Verdict) -> Bool {
+  verdict.is_sound and verdict.comparison.outcome is :passed_calibration | :adjusted_calibration
+}
+
+pub spec fn is_defensible_check(verdict: Verdict) -> Bool {
+  is_sound_recalibration(verdict)
+    or (verdict.is_sound and verdict.comparison.outcome is :passed_check)
+}
+
+// The instrument that was compared, and the standard that it was compared against, on that date.
+pub spec fn subject(comparison: Comparison) -> Point {
+  Point { instrument: comparison.instrument, date: comparison.date }
+}
+
+pub spec fn reference(comparison: Comparison) -> Point {
+  Point { instrument: comparison.standard, date: comparison.date }
+}
+
+spec fn is_between(comparison: Comparison, instrument: Text, after: Date, before: Date) -> Bool {
+  comparison.instrument == instrument and after < comparison.date < before
+}
+
+// Doubt reaches back to the failed instrument's last defensible check, and no further.
+pub spec fn reaches_back(verdicts: [Verdict], failure: Comparison, point: Point) -> Bool {
+  point.instrument == failure.instrument
+    and point.date <= failure.date
+    and not any check in verdicts {
+      is_defensible_check(check)
+        and is_between(check.comparison, point.instrument, point.date, failure.date)
+    }
+}
+
+// Doubt runs forward until the instrument is soundly recalibrated.
+pub spec fn runs_forward(verdicts: [Verdict], start: Comparison, point: Point) -> Bool {
+  point.instrument == start.instrument and start.date <= point.date and not any later in verdicts {
+    is_sound_recalibration(later)
+      and is_between(later.comparison, point.instrument, start.date, point.date)
+  }
+}
+
+// A failure's doubt goes both ways, unless it's an adjustment that was itself a sound
+// recalibration.
+pub spec fn failure_reaches(verdicts: [Verdict], failure: Verdict, point: Point) -> Bool {
+  reaches_back(verdicts, failure.comparison, point)
+    or (not is_sound_recalibration(failure) and runs_forward(verdicts, failure.comparison, point))
+}
+
+// An instrument is in doubt if its own failure reaches that date, or if it has inherited doubt by
+// being calibrated against a doubtful standard.
+pub spec fn is_in_doubt(verdicts: [Verdict], point: Point) -> Bool {
+  any verdict in verdicts { casts_doubt(verdicts, verdict, point) }
+}
+
+pub spec fn casts_doubt(verdicts: [Verdict], verdict: Verdict, point: Point) -> Bool {
+  (is_failure(verdict.comparison) and failure_reaches(verdicts, verdict, point))
+    or (is_calibration(verdict.comparison)
+      and not verdict.is_sound
+      and runs_forward(verdicts, verdict.comparison, point))
+}
+
+// A comparison is sound exactly when its standard was free of doubt on that date.
+pub spec fn are_consistent(verdicts: [Verdict]) -> Bool {
+  every verdict in verdicts {
+    verdict.is_sound == not is_in_doubt(verdicts, reference(verdict.comparison))
+  }
+}
+
+pub spec fn is_failure_period(verdicts: [Verdict], failure: Verdict, period: Period) -> Bool {
+  every point: Point {
+    period.covers(point) == failure_reaches(verdicts, failure, point)
+  }
+}
+
+pub spec fn is_inherited_period(verdicts: [Verdict], start: Comparison, period: Period) -> Bool {
+  every point: Point { period.covers(point) == runs_forward(verdicts, start, point) }
+}
+
+pub spec fn is_within_a_failure(verdicts: [Verdict], period: Period) -> Bool {
+  any failure in verdicts {
+    is_failure(failure.comparison) and every point: Point {
+      if period.covers(point) { reaches_back(verdicts, failure.comparison, point) }
+    }
+  }
+}
