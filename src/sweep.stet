@@ -9,7 +9,7 @@ pub type Sweep { skip_to: List<Size> }
 
 pub spec fn Sweep.size(self) -> Int { @skip_to.size }
 
-pub spec fn Sweep.is_taken(self, at: Int) -> Bool { 0 <= at < @skip_to.size and @skip_to[at] > at }
+pub fn Sweep.is_taken(self, at: Int) -> Bool { 0 <= at < @skip_to.size and @skip_to[at] > at }
 
 pub fn Sweep.new(size: Size) -> Sweep {
   claim result.size() == size and every at in 0..size { not result.is_taken(at) }
