@@ -1,7 +1,8 @@
 // The library's main call: which of a lab's measurements are in doubt, and why.
 import ./periods { Verdict }
 import ./records { Comparison, Lab, Measurement, Record }
-import ./spread { Link, use_of_standard }
+import ./rules
+import ./spread { Link, Spread, use_of_standard }
 import ./sweep { Sweep }
 import ./timeline { Point, Timeline }
 
@@ -16,9 +17,53 @@ pub type Impact {
   // These are in the order of instrument, date and id.
   pub readonly findings: List<Finding>,
 }
+  // A comparison is only relied on if its standard was free of doubt, and then it always is.
+  claim rules.are_consistent(@verdicts)
+  claim spread.are_true(@links, @verdicts) and spread.are_connected(@links)
+  claim every finding in @findings { is_covered(finding, @links) }
+
+spec fn is_covered(finding: Finding, links: [Link]) -> Bool {
+  finding.link < links.size and links[finding.link].period.covers(rules.taken(finding.measurement))
+}
+
+// The verdicts are about all of the lab's comparisons, and the findings only about its
+// measurements.
+pub spec fn Impact.is_about(self, lab: Lab) -> Bool {
+  (every verdict in @verdicts { lab.has(:comparison(verdict.comparison)) })
+    and (every finding in @findings { lab.has(:measurement(finding.measurement)) })
+    and every _, record in lab.records {
+      if record is :comparison(comparison) { has_verdict(@verdicts, comparison) }
+    }
+}
+
+spec fn has_verdict(verdicts: [Verdict], comparison: Comparison) -> Bool {
+  any verdict in verdicts { verdict.comparison == comparison }
+}
+
+pub spec fn is_listed(findings: [Finding], measurement: Measurement) -> Bool {
+  any finding in findings { finding.measurement == measurement }
+}
 
 // Finds every measurement that's in doubt because of any failure.
-pub fn find(lab: Lab) -> Impact { follow(lab.in_id_order(), only: none) }
+pub fn find(lab: Lab) -> Impact {
+  claim result.is_about(lab)
+
+  // A measurement is listed if it's in doubt, and only then.
+  claim every _, record in lab.records {
+    if record is :measurement(measurement) {
+      is_listed(result.findings, measurement)
+        == rules.is_in_doubt(result.verdicts, rules.taken(measurement))
+    }
+  }
+
+  find_in(lab.in_id_order())
+}
+
+fn find_in(entries: [Record]) -> Impact {
+  (verdicts, links) = judge(comparisons_in(entries))
+  findings = findings_for(measurements_in(entries), links)
+  Impact { verdicts, links, findings }
+}
 
 // The failure for an id that isn't a failed check's or a failed or adjusted calibration's.
 pub data NotAFailure {}
@@ -26,16 +71,20 @@ pub data NotAFailure {}
 // Finds the measurements that one failure has a part in. The other failures still count in deciding
 // which comparisons are sound.
 pub fn find_for(lab: Lab, failure_id: Str) -> Impact {
+  claim if succeeds { result.is_about(lab) }
+  claim if succeeds {
+    every link in result.links {
+      if link.cause is :failure { link.comparison.id == failure_id }
+    }
+  }
+
   some(:comparison(named)) = lab.records.get(failure_id) else fail NotAFailure {}
   if not named.outcome.is_failure { fail NotAFailure {} }
-  follow(lab.in_id_order(), only: failure_id)
-}
 
-fn follow(entries: [Record], only: Str?) -> Impact {
-  verdicts = judge(comparisons_in(entries))
-  failures =
-    failures_in(verdicts).filter(failure => only is none or only == failure.comparison.id[..])
-  links = spread.spread(verdicts, failures).links
+  entries = lab.in_id_order()
+  (verdicts, _) = judge(comparisons_in(entries))
+  failure = failures_in(verdicts).filter(verdict => verdict.comparison.id == failure_id)
+  links = spread.spread(verdicts, failure).links
   findings = findings_for(measurements_in(entries), links)
   Impact { verdicts, links, findings }
 }
@@ -43,8 +92,18 @@ fn follow(entries: [Record], only: Str?) -> Impact {
 // Returns the links from a finding's instrument up to the failure, which comes last. If several
 // chains lead to a failure, this is one of the shortest.
 pub fn Impact.chain(self, finding: Finding) -> List<Link> {
+  claim terminates
+  claim if @findings.has(finding) { is_chain(result, rules.taken(finding.measurement)) }
+  claim every link in result { @links.has(link) }
+
   var chain = List<Link>(), at = finding.link
   loop {
+    decreases at
+    invariant every link in chain { @links.has(link) }
+    invariant if @findings.has(finding) {
+      at < @links.size and leads_up(chain + [@links[at]], rules.taken(finding.measurement))
+    }
+
     chain.push(@links[at])
     match @links[at].cause {
       :failure => return chain
@@ -53,37 +112,129 @@ pub fn Impact.chain(self, finding: Finding) -> List<Link> {
   }
 }
 
+pub spec fn is_chain(chain: [Link], start: Point) -> Bool {
+  leads_up(chain, start) and chain[chain.size - 1].cause is :failure
+}
+
+// The first link's period has `start` in it, and each other's has the use of a standard by the link
+// before it.
+spec fn leads_up(chain: [Link], start: Point) -> Bool {
+  chain.size > 0 and chain[0].period.covers(start) and every at in 1..chain.size {
+    chain[at].period.covers(rules.reference(chain[at - 1].comparison))
+  }
+}
+
 // Decides which comparisons are sound. That depends on where doubt reaches, which depends in turn
 // on which comparisons are sound. So this starts by relying on none, and in each round accepts
 // those whose standards are clear even so. Starting from the other end would let a standard be
 // cleared by a check against the very gauge that it had calibrated wrongly.
-fn judge(comparisons: [Comparison]) -> List<Verdict> {
-  var verdicts = comparisons.sorted_by(use_of_standard)
-    .map(comparison => Verdict { comparison, is_sound: false })
+fn judge(comparisons: [Comparison]) -> (List<Verdict>, List<Link>) {
+  claim every verdict in result.0 { comparisons.has(verdict.comparison) }
+  claim every comparison in comparisons { has_verdict(result.0, comparison) }
+  claim rules.are_consistent(result.0)
+  claim spread.are_true(result.1, result.0) and spread.are_connected(result.1)
+  claim every point: Point {
+    spread.any_covers(result.1, point) == rules.is_in_doubt(result.0, point)
+  }
 
+  sorted = comparisons.sorted_by(use_of_standard)
+  var verdicts = sorted.map(comparison => Verdict { comparison, is_sound: false })
   loop {
-    is_reached = spread.spread(verdicts, failures_in(verdicts)).is_reached
-    if every at, verdict in verdicts { verdict.is_sound == not is_reached[at] } { return verdicts }
+    invariant verdicts.size == sorted.size
+    invariant every at, verdict in verdicts { verdict.comparison == sorted[at] }
+
+    Spread { links, is_reached } = spread.spread(verdicts, failures_in(verdicts))
+    if every at, verdict in verdicts { verdict.is_sound == not is_reached[at] } {
+      proof links_cover_the_doubt(verdicts, links)
+      return (verdicts, links)
+    }
+
     for at, edit verdict in verdicts { verdict.is_sound = not is_reached[at] }
+  }
+}
+
+// Once a round changes no verdict, its links cover just what the rules put in doubt.
+proof fn links_cover_the_doubt(verdicts: [Verdict], links: [Link]) {
+  require spread.are_true(links, verdicts), spread.are_connected(links)
+  require every verdict in verdicts {
+    verdict.is_sound == not spread.any_covers(links, rules.reference(verdict.comparison))
+  }
+
+  require every verdict in verdicts {
+    if rules.is_failure(verdict.comparison) { spread.has_failure(links, verdicts, verdict) }
+  }
+
+  require every verdict in verdicts {
+    if not verdict.is_sound { spread.is_passed_on(links, verdicts, verdict.comparison) }
+  }
+
+  claim every point: Point {
+    spread.any_covers(links, point) == rules.is_in_doubt(verdicts, point)
   }
 }
 
 // Pairs each measurement that's in a link's period with the first such link.
 fn findings_for(measurements: [Measurement], links: [Link]) -> List<Finding> {
-  sorted = measurements.sorted_by(use_of_instrument)
-  uses = Timeline.of_sorted(sorted.map(use_of_instrument))
-  var sweep = Sweep.new(sorted.size), first_link = List<Size?>.filled(sorted.size, none)
-  for position, link in links {
-    (start, end) = uses.span(link.period)
-    for at in sweep.take_range(start, end) { first_link[at] = position }
+  claim every finding in result {
+    measurements.has(finding.measurement) and is_covered(finding, links)
   }
 
+  claim every measurement in measurements {
+    if spread.any_covers(links, rules.taken(measurement)) { is_listed(result, measurement) }
+  }
+
+  sorted = measurements.sorted_by(use_of_instrument)
+  first_link = first_links(Timeline.of_sorted(sorted.map(use_of_instrument)), links)
   var findings = List<Finding>()
   for at, measurement in sorted {
+    invariant every finding in findings {
+      sorted.has(finding.measurement) and is_covered(finding, links)
+    }
+
+    invariant every i in 0..at {
+      if first_link[i] is not none { is_listed(findings, sorted[i]) }
+    }
+
     if first_link[at] is some(link) { findings.push(Finding { measurement, link }) }
   }
 
   findings
+}
+
+// For each point, returns the position of the first link whose period has it.
+fn first_links(uses: Timeline, links: [Link]) -> List<Size?> {
+  claim result.size == uses.points.size
+  claim every at, point in uses.points {
+    match result[at] {
+      some(first) => first < links.size and links[first].period.covers(point)
+      none => not spread.any_covers(links, point)
+    }
+  }
+
+  var sweep = Sweep.new(uses.points.size), first_link = List<Size?>.filled(uses.points.size, none)
+  for position, link in links {
+    invariant sweep.size() == uses.points.size == first_link.size
+    invariant every at, point in uses.points {
+      match first_link[at] {
+        some(first) => first < links.size and links[first].period.covers(point)
+        none => not sweep.is_taken(at) and not spread.any_covers(links[..position], point)
+      }
+    }
+
+    (start, end) = uses.span(link.period)
+    taken = sweep.take_range(start, end)
+    spec before = first_link
+    for done, at in taken {
+      invariant first_link.size == before.size
+      invariant every i in 0..before.size {
+        first_link[i] == if taken[..done].has(i) { some(position) } else { before[i] }
+      }
+
+      first_link[at] = position
+    }
+  }
+
+  first_link
 }
 
 fn use_of_instrument(measurement: Measurement) -> Point {
@@ -91,15 +242,27 @@ fn use_of_instrument(measurement: Measurement) -> Point {
 }
 
 fn failures_in(verdicts: [Verdict]) -> List<Verdict> {
+  claim every verdict: Verdict {
+    result.has(verdict) == (verdicts.has(verdict) and rules.is_failure(verdict.comparison))
+  }
+
   verdicts
     .filter(verdict => verdict.comparison.outcome.is_failure)
     .sorted_by(verdict => verdict.comparison.date)
 }
 
 fn comparisons_in(entries: [Record]) -> List<Comparison> {
+  claim every comparison: Comparison {
+    result.has(comparison) == entries.has(:comparison(comparison))
+  }
+
   entries.filter_map(record => if record is :comparison(comparison) { comparison } else { none })
 }
 
 fn measurements_in(entries: [Record]) -> List<Measurement> {
+  claim every measurement: Measurement {
+    result.has(measurement) == entries.has(:measurement(measurement))
+  }
+
   entries.filter_map(record => if record is :measurement(measurement) { measurement } else { none })
 }

@@ -58,6 +58,10 @@ pub type Lab { pub readonly records: Map<Text, Record> }
 
 pub Lab is Equal
 
+pub spec fn Lab.has(self, record: Record) -> Bool {
+  any _, stored in @records { stored == record }
+}
+
 pub fn Lab.new() -> Lab { Lab { records: Map() } }
 
 // Stores a record. One that's already there counts once, so overlapping exports can be combined.
@@ -72,7 +76,11 @@ pub fn Lab.add(edit self, take record: Record) {
 }
 
 // Returns the records in the order of their ids, which hides the order that they were entered in.
-pub fn Lab.in_id_order(self) -> List<Record> { @records.values().sorted_by(record => record.id()) }
+pub fn Lab.in_id_order(self) -> List<Record> {
+  claim every record: Record { result.has(record) == @has(record) }
+
+  @records.values().sorted_by(record => record.id())
+}
 
 // Returns the instruments and standards that records name but that have no calibration, sorted.
 pub fn Lab.uncalibrated(self) -> List<Text> {

@@ -2,7 +2,7 @@
 // code that it judges, so that one slip can't change both.
 import time { Date }
 import ./periods { Verdict }
-import ./records { Comparison }
+import ./records { Comparison, Measurement }
 import ./timeline { Period, Point }
 
 pub spec fn is_failure(comparison: Comparison) -> Bool {
@@ -29,6 +29,11 @@ pub spec fn subject(comparison: Comparison) -> Point {
 
 pub spec fn reference(comparison: Comparison) -> Point {
   Point { instrument: comparison.standard, date: comparison.date }
+}
+
+// The instrument that took a measurement, on that date.
+pub spec fn taken(measurement: Measurement) -> Point {
+  Point { instrument: measurement.instrument, date: measurement.date }
 }
 
 spec fn is_between(comparison: Comparison, instrument: Text, after: Date, before: Date) -> Bool {

@@ -33,6 +33,10 @@ pub spec fn is_true_link(verdicts: [Verdict], link: Link) -> Bool {
   }
 }
 
+pub spec fn are_true(links: [Link], verdicts: [Verdict]) -> Bool {
+  every link in links { is_true_link(verdicts, link) }
+}
+
 pub spec fn source_of(link: Link) -> Size? {
   if link.cause is :inherited(source) | :undermined(source, _) { source } else { none }
 }
@@ -82,7 +86,7 @@ pub fn spread(verdicts: [Verdict], failures: [Verdict]) -> Spread {
     verdicts.has(failure) and rules.is_failure(failure.comparison)
   }
 
-  claim every link in result.links { is_true_link(verdicts, link) }
+  claim are_true(result.links, verdicts)
   claim are_connected(result.links) and start_at(result.links, failures)
 
   // Nothing is left out: no failure, and no calibration against a standard that's been reached.
@@ -107,7 +111,7 @@ pub fn spread(verdicts: [Verdict], failures: [Verdict]) -> Spread {
   var sweep = Sweep.new(verdicts.size), source: Size = 0
   while source < links.size {
     invariant source <= links.size and sweep.size() == verdicts.size
-    invariant every link in links { is_true_link(verdicts, link) }
+    invariant are_true(links, verdicts)
     invariant are_connected(links) and start_at(links, failures)
     invariant every failure in failures { has_failure(links, verdicts, failure) }
     invariant every at, verdict in verdicts {
