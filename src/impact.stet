@@ -56,7 +56,17 @@ pub fn find(lab: Lab) -> Impact {
     }
   }
 
+  claim result == find_in(lab.in_id_order())
+
   find_in(lab.in_id_order())
+}
+
+// The order that the records were entered in changes nothing, not even which chain is shown.
+pub proof fn order_of_entry_is_ignored(a: Lab, b: Lab) {
+  require a == b
+  claim find(a) == find(b)
+
+  records.id_order_is_canonical(a, b)
 }
 
 fn find_in(entries: [Record]) -> Impact {
@@ -87,6 +97,38 @@ pub fn find_for(lab: Lab, failure_id: Str) -> Impact {
   links = spread.spread(verdicts, failure).links
   findings = findings_for(measurements_in(entries), links)
   Impact { verdicts, links, findings }
+}
+
+// Whichever call made an Impact, all that it lists is in doubt.
+pub proof fn findings_are_in_doubt(impact: Impact) {
+  claim every finding in impact.findings {
+    rules.is_in_doubt(impact.verdicts, rules.taken(finding.measurement))
+  }
+
+  prove every finding in impact.findings {
+    rules.is_in_doubt(impact.verdicts, rules.taken(finding.measurement))
+  } by {
+    link_is_in_doubt(impact, finding.link, rules.taken(finding.measurement))
+  }
+}
+
+proof fn link_is_in_doubt(impact: Impact, at: Size, point: Point) {
+  require at < impact.links.size and impact.links[at].period.covers(point)
+  decreases at
+  claim rules.is_in_doubt(impact.verdicts, point)
+
+  link = impact.links[at]
+  if link.cause is :inherited(source) {
+    link_is_in_doubt(impact, source, rules.reference(link.comparison))
+  }
+}
+
+// A lab that has had no failure has nothing to recall, whatever circles its records make.
+pub proof fn no_doubt_without_a_failure(impact: Impact) {
+  require every verdict in impact.verdicts { not rules.is_failure(verdict.comparison) }
+  claim impact.findings.size == 0
+
+  if impact.links.size > 0 { prove impact.links[0].cause is :failure }
 }
 
 // Returns the links from a finding's instrument up to the failure, which comes last. If several

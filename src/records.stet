@@ -55,6 +55,7 @@ pub table Refusal | message: Str {
 
 // A lab's records, by id. Two labs are equal if they have the same records, entered in any order.
 pub type Lab { pub readonly records: Map<Text, Record> }
+  claim every id, record in @records { record.id() == id }
 
 pub Lab is Equal
 
@@ -66,6 +67,15 @@ pub fn Lab.new() -> Lab { Lab { records: Map() } }
 
 // Stores a record. One that's already there counts once, so overlapping exports can be combined.
 pub fn Lab.add(edit self, take record: Record) {
+  claim fails
+    == (is_own_standard(old record)
+      or any id, stored in old @records { id == (old record).id() and stored != old record })
+  claim if fails { identical(self, old self) }
+  claim if succeeds { @records.get((old record).id()) == old record }
+  claim every other: Text {
+    other == (old record).id() or @records.get(other) == (old @records).get(other)
+  }
+
   if record is :comparison(comparison) and comparison.instrument == comparison.standard {
     fail Refusal.own_standard
   }
@@ -75,11 +85,24 @@ pub fn Lab.add(edit self, take record: Record) {
   @records[id] = record
 }
 
+spec fn is_own_standard(record: Record) -> Bool {
+  record is :comparison(comparison) and comparison.standard == comparison.instrument
+}
+
 // Returns the records in the order of their ids, which hides the order that they were entered in.
 pub fn Lab.in_id_order(self) -> List<Record> {
   claim every record: Record { result.has(record) == @has(record) }
 
   @records.values().sorted_by(record => record.id())
+}
+
+// Labs with the same records list them in the same order.
+pub proof fn id_order_is_canonical(a: Lab, b: Lab) {
+  require a == b
+  claim a.in_id_order() == b.in_id_order()
+
+  permutation_of_equal_maps(a.records, b.records)
+  same_members_sorted(a.in_id_order(), b.in_id_order(), (x, y) => x.id() < y.id())
 }
 
 // Returns the instruments and standards that records name but that have no calibration, sorted.
