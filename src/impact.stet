@@ -141,7 +141,6 @@ pub fn Impact.chain(self, finding: Finding) -> List<Link> {
   var chain = List<Link>(), at = finding.link
   loop {
     decreases at
-    invariant every link in chain { @links.has(link) }
     invariant if @findings.has(finding) {
       at < @links.size and leads_up(chain + [@links[at]], rules.taken(finding.measurement))
     }
@@ -182,9 +181,6 @@ fn judge(comparisons: [Comparison]) -> (List<Verdict>, List<Link>) {
   sorted = comparisons.sorted_by(use_of_standard)
   var verdicts = sorted.map(comparison => Verdict { comparison, is_sound: false })
   loop {
-    invariant verdicts.size == sorted.size
-    invariant every at, verdict in verdicts { verdict.comparison == sorted[at] }
-
     Spread { links, is_reached } = spread.spread(verdicts, failures_in(verdicts))
     if every at, verdict in verdicts { verdict.is_sound == not is_reached[at] } {
       proof links_cover_the_doubt(verdicts, links)
@@ -229,10 +225,6 @@ fn findings_for(measurements: [Measurement], links: [Link]) -> List<Finding> {
   first_link = first_links(Timeline.of_sorted(sorted.map(use_of_instrument)), links)
   var findings = List<Finding>()
   for at, measurement in sorted {
-    invariant every finding in findings {
-      sorted.has(finding.measurement) and is_covered(finding, links)
-    }
-
     invariant every i in 0..at {
       if first_link[i] is not none { is_listed(findings, sorted[i]) }
     }
@@ -255,7 +247,6 @@ fn first_links(uses: Timeline, links: [Link]) -> List<Size?> {
 
   var sweep = Sweep.new(uses.points.size), first_link = List<Size?>.filled(uses.points.size, none)
   for position, link in links {
-    invariant sweep.size() == uses.points.size == first_link.size
     invariant every at, point in uses.points {
       match first_link[at] {
         some(first) => first < links.size and links[first].period.covers(point)
@@ -267,7 +258,6 @@ fn first_links(uses: Timeline, links: [Link]) -> List<Size?> {
     taken = sweep.take_range(start, end)
     spec before = first_link
     for done, at in taken {
-      invariant first_link.size == before.size
       invariant every i in 0..before.size {
         first_link[i] == if taken[..done].has(i) { some(position) } else { before[i] }
       }

@@ -111,9 +111,7 @@ pub fn spread(verdicts: [Verdict], failures: [Verdict]) -> Spread {
   var sweep = Sweep.new(verdicts.size), source: Size = 0
   while source < links.size {
     invariant source <= links.size and sweep.size() == verdicts.size
-    invariant are_true(links, verdicts)
     invariant are_connected(links) and start_at(links, failures)
-    invariant every failure in failures { has_failure(links, verdicts, failure) }
     invariant every at, verdict in verdicts {
       sweep.is_taken(at) == any_covers(links[..source], rules.reference(verdict.comparison))
     }

@@ -30,18 +30,11 @@ pub fn Sweep.take_range(edit self, start: Size, end: Size) -> List<Size> {
 
   var taken = List<Size>(), at: Size = start
   while at < end {
-    invariant start <= at and @skip_to.size == old @skip_to.size
-    invariant every i in 0..@skip_to.size {
-      (@skip_to[i] > i) == ((old @skip_to)[i] > i or start <= i < min(at, end))
-    }
-
     invariant every i, next in @skip_to {
       next <= @skip_to.size and every j in i..next { @skip_to[j] > j or at <= j < end }
     }
 
     invariant every i in at..@skip_to.size { @skip_to[i] == (old @skip_to)[i] }
-    invariant every i in taken { start <= i < end and (old @skip_to)[i] <= i }
-    invariant every i in start..min(at, end) { (old @skip_to)[i] > i or taken.has(i) }
 
     next = @skip_to[at]
     @skip_to[at] = max(next, end)
