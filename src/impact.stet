@@ -2,7 +2,8 @@
 import ./periods { Verdict }
 import ./records { Comparison, Lab, Measurement, Record }
 import ./rules
-import ./spread { Link, Spread, use_of_standard }
+import ./soundness
+import ./spread { Link }
 import ./sweep { Sweep }
 import ./timeline { Point, Timeline }
 
@@ -32,12 +33,8 @@ pub spec fn Impact.is_about(self, lab: Lab) -> Bool {
   (every verdict in @verdicts { lab.has(:comparison(verdict.comparison)) })
     and (every finding in @findings { lab.has(:measurement(finding.measurement)) })
     and every _, record in lab.records {
-      if record is :comparison(comparison) { has_verdict(@verdicts, comparison) }
+      if record is :comparison(comparison) { soundness.has_verdict(@verdicts, comparison) }
     }
-}
-
-spec fn has_verdict(verdicts: [Verdict], comparison: Comparison) -> Bool {
-  any verdict in verdicts { verdict.comparison == comparison }
 }
 
 pub spec fn is_listed(findings: [Finding], measurement: Measurement) -> Bool {
@@ -56,6 +53,7 @@ pub fn find(lab: Lab) -> Impact {
     }
   }
 
+  // For `order_of_entry_is_ignored`: the answer depends on nothing else about the lab.
   claim result == find_in(lab.in_id_order())
 
   find_in(lab.in_id_order())
@@ -70,7 +68,7 @@ pub proof fn order_of_entry_is_ignored(a: Lab, b: Lab) {
 }
 
 fn find_in(entries: [Record]) -> Impact {
-  (verdicts, links) = judge(comparisons_in(entries))
+  (verdicts, links) = soundness.judge(comparisons_in(entries))
   findings = findings_for(measurements_in(entries), links)
   Impact { verdicts, links, findings }
 }
@@ -92,8 +90,8 @@ pub fn find_for(lab: Lab, failure_id: Str) -> Impact {
   if not named.outcome.is_failure { fail NotAFailure {} }
 
   entries = lab.in_id_order()
-  (verdicts, _) = judge(comparisons_in(entries))
-  failure = failures_in(verdicts).filter(verdict => verdict.comparison.id == failure_id)
+  (verdicts, _) = soundness.judge(comparisons_in(entries))
+  failure = soundness.failures_in(verdicts).filter(verdict => verdict.comparison.id == failure_id)
   links = spread.spread(verdicts, failure).links
   findings = findings_for(measurements_in(entries), links)
   Impact { verdicts, links, findings }
@@ -102,10 +100,6 @@ pub fn find_for(lab: Lab, failure_id: Str) -> Impact {
 // Whichever call made an Impact, all that it lists is in doubt.
 pub proof fn findings_are_in_doubt(impact: Impact) {
   claim every finding in impact.findings {
-    rules.is_in_doubt(impact.verdicts, rules.taken(finding.measurement))
-  }
-
-  prove every finding in impact.findings {
     rules.is_in_doubt(impact.verdicts, rules.taken(finding.measurement))
   } by {
     link_is_in_doubt(impact, finding.link, rules.taken(finding.measurement))
@@ -162,52 +156,6 @@ pub spec fn is_chain(chain: [Link], start: Point) -> Bool {
 spec fn leads_up(chain: [Link], start: Point) -> Bool {
   chain.size > 0 and chain[0].period.covers(start) and every at in 1..chain.size {
     chain[at].period.covers(rules.reference(chain[at - 1].comparison))
-  }
-}
-
-// Decides which comparisons are sound. That depends on where doubt reaches, which depends in turn
-// on which comparisons are sound. So this starts by relying on none, and in each round accepts
-// those whose standards are clear even so. Starting from the other end would let a standard be
-// cleared by a check against the very gauge that it had calibrated wrongly.
-fn judge(comparisons: [Comparison]) -> (List<Verdict>, List<Link>) {
-  claim every verdict in result.0 { comparisons.has(verdict.comparison) }
-  claim every comparison in comparisons { has_verdict(result.0, comparison) }
-  claim rules.are_consistent(result.0)
-  claim spread.are_true(result.1, result.0) and spread.are_connected(result.1)
-  claim every point: Point {
-    spread.any_covers(result.1, point) == rules.is_in_doubt(result.0, point)
-  }
-
-  sorted = comparisons.sorted_by(use_of_standard)
-  var verdicts = sorted.map(comparison => Verdict { comparison, is_sound: false })
-  loop {
-    Spread { links, is_reached } = spread.spread(verdicts, failures_in(verdicts))
-    if every at, verdict in verdicts { verdict.is_sound == not is_reached[at] } {
-      proof links_cover_the_doubt(verdicts, links)
-      return (verdicts, links)
-    }
-
-    for at, edit verdict in verdicts { verdict.is_sound = not is_reached[at] }
-  }
-}
-
-// Once a round changes no verdict, its links cover just what the rules put in doubt.
-proof fn links_cover_the_doubt(verdicts: [Verdict], links: [Link]) {
-  require spread.are_true(links, verdicts), spread.are_connected(links)
-  require every verdict in verdicts {
-    verdict.is_sound == not spread.any_covers(links, rules.reference(verdict.comparison))
-  }
-
-  require every verdict in verdicts {
-    if rules.is_failure(verdict.comparison) { spread.has_failure(links, verdicts, verdict) }
-  }
-
-  require every verdict in verdicts {
-    if not verdict.is_sound { spread.is_passed_on(links, verdicts, verdict.comparison) }
-  }
-
-  claim every point: Point {
-    spread.any_covers(links, point) == rules.is_in_doubt(verdicts, point)
   }
 }
 
@@ -271,16 +219,6 @@ fn first_links(uses: Timeline, links: [Link]) -> List<Size?> {
 
 fn use_of_instrument(measurement: Measurement) -> Point {
   Point { instrument: measurement.instrument, date: measurement.date }
-}
-
-fn failures_in(verdicts: [Verdict]) -> List<Verdict> {
-  claim every verdict: Verdict {
-    result.has(verdict) == (verdicts.has(verdict) and rules.is_failure(verdict.comparison))
-  }
-
-  verdicts
-    .filter(verdict => verdict.comparison.outcome.is_failure)
-    .sorted_by(verdict => verdict.comparison.date)
 }
 
 fn comparisons_in(entries: [Record]) -> List<Comparison> {
