@@ -19,3 +19,17 @@
 5. Each measurement on my list comes with a real chain of records that ends at a failure.
 6. I get the same answer whatever order the records were entered in.
 7. A record that can't be understood stops the run. It's never skipped or guessed at.
+
+## Other rules
+- With no defensible check on record, doubt reaches back to the instrument's first use.
+- A standard with no records of its own is taken to be sound.
+- Names and ids are compared exactly, including case, after trimming. One with a control character
+  or a zero-width space is refused.
+- A record that's repeated exactly counts once. Two different records with one id are refused, and
+  so is an instrument that's its own standard.
+- Columns may come in any order, and others are ignored. Headings, kinds and results may be in any
+  case. Cells may be separated by commas, semicolons, tabs or bars. Blank rows are skipped.
+- No date is compared with today's, so a record that's dated in the future counts like any other.
+- A measurement that several chains reach is shown with one of the shortest.
+- `--failure` also lists the measurements that another instrument's failure reaches because this one
+  made a passed check or calibration indefensible.
