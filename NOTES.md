@@ -9,6 +9,9 @@
   After `fail`, the doubt runs on.
 - **Does a failure count if the standard that found it was in doubt?** It does here, since either
   of the two could be the one that's wrong.
+- **Should names that only look alike be one name?** They're two here: a Latin and a Cyrillic B, the
+  ohm sign and omega, or é typed as one character and as two. Like a misspelling, that cuts a chain,
+  and shows only in the report's closing list of names that have no calibration.
 
 ## Rules that must always hold
 1. No measurement that's in doubt is left off my list.
@@ -23,8 +26,9 @@
 ## Other rules
 - With no defensible check on record, doubt reaches back to the instrument's first use.
 - A standard with no records of its own is taken to be sound.
-- Names and ids are compared exactly, including case, after trimming. One with a control character
-  or a zero-width space is refused.
+- Names and ids are compared exactly, including case, after trimming. One with an invisible
+  character is refused: a control character, a soft hyphen, a joiner, any space but the plain one,
+  or a code point that's private or unassigned.
 - A record that's repeated exactly counts once. Two different records with one id are refused, and
   so is an instrument that's its own standard.
 - Columns may come in any order, and others are ignored. Headings, kinds and results may be in any

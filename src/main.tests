@@ -66,6 +66,22 @@ test "bad input exits with 2, and prints no partial report" with scenarios {
   })
 }
 
+test "an invisible character in a standard stops the run, and doesn't cut a chain" with scenarios {
+  with_tool(() => {
+    standard = each("B\u{ad}1", "B\u{200d}1", "B\u{a0}1")
+    write_file(
+      "pasted.csv",
+      header
+        + "C1,2026-01-02,calibration,G,{standard},pass\n"
+        + "M1,2026-01-05,measurement,G,,\nK1,2026-01-09,check,B1,NPL,fail\n",
+    )
+    expect run_command("pasted.csv") == CommandResult {
+      exit_code: 2,
+      stderr: "caltrace: pasted.csv: line 2: the standard has an invisible character\n",
+    }
+  })
+}
+
 test "a reader that goes away ends the tool with 141" with scenarios {
   with_tool(() => {
     process = start_command("work.csv")

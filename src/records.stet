@@ -1,5 +1,6 @@
 // The records that a lab keeps, and the store that holds them.
 import time { Date }
+import unicode
 
 // Names an instrument or a record. Names are compared exactly, so one that has a space at either
 // end or an invisible character is refused: it would look like another, and break a chain unseen.
@@ -11,9 +12,13 @@ pub fn is_name(text: Str) -> Bool {
   not first.is_space() and not last.is_space() and not chars.any(is_invisible)
 }
 
-// Control characters, direction marks, and the zero-width spaces that come along with pasted text.
+// Whatever shows as nothing, or as a space that isn't the plain one. Unicode counts the last four
+// as symbols or marks, though they're drawn blank.
 fn is_invisible(c: Char) -> Bool {
-  c.is_unsafe_to_print() or c is '\u{200b}' | '\u{2060}' | '\u{feff}'
+  if c is ' '..='~' { return false }
+  not unicode.is_printable(c)
+    or unicode.is_default_ignorable(c)
+    or c is '\u{2800}' | '\u{fffc}' | '\u{16fe4}' | '\u{1d159}'
 }
 
 // What a comparison was, and how it came out. An adjusted calibration found the instrument out of

@@ -30,5 +30,35 @@ test "a misspelled name is listed as uncalibrated, wherever it's used" {
   expect lab.uncalibrated() == ["Gauge", "guage", "national"]
 }
 
-expect is_name(each("G", "Gauge block 7", "Meßuhr"))
+expect is_name(each("G", "Gauge block 7", "Meßuhr", "10 kΩ ±5 µm", "量块", "मापक"))
 expect not is_name(each("", " G", "G ", "G\u{a0}", "G\n7", "G\u{200b}7", "G\u{202e}7"))
+
+test "a name can't hide a character that shows as nothing, or as a plain space" {
+  hidden = each(
+    "\u{ad}",     // soft hyphen
+    "\u{200c}",   // zero-width non-joiner
+    "\u{200d}",   // zero-width joiner
+    "\u{2060}",   // word joiner
+    "\u{feff}",   // byte-order mark
+    "\u{34f}",    // combining grapheme joiner
+    "\u{fe0f}",   // variation selector
+    "\u{e0041}",  // tag
+    "\u{fff9}",   // annotation anchor
+    "\u{3164}",   // Hangul filler
+    "\u{2800}",   // blank Braille cell
+    "\u{a0}",     // no-break space
+    "\u{202f}",   // narrow no-break space
+    "\u{3000}",   // ideographic space
+  )
+  expect not is_name(each("{hidden}B1", "B{hidden}1", "B1{hidden}"))
+}
+
+test "the only whitespace in a name is the plain space, and nothing in it is unsafe to print" {
+  var accepted = List<Char>()
+  for code in 0..=0x10ffff {
+    c = Char.of(u32(code)) else continue
+    if (c.is_space() or c.is_unsafe_to_print()) and is_name("B{c}1") { accepted.push(c) }
+  }
+
+  expect accepted == [' ']
+}
