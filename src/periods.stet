@@ -87,7 +87,14 @@ pub fn Bounds.inherited_period(self, calibration: Comparison) -> Period {
 // If a later failure of the same instrument reaches back past `pass`, returns that failure's date,
 // and the period that `pass` would have cleared if it had been sound.
 pub fn Bounds.uncleared_period(self, pass: Comparison) -> (Date, Period)? {
-  claim if result is some((_, period)) { rules.is_within_a_failure(@verdicts, period) }
+  proved require not rules.is_failure(pass)
+  claim match result {
+    some((failed_on, period)) => rules.is_first_reached_past(@verdicts, pass, failed_on)
+      and rules.is_uncleared_period(@verdicts, pass, period)
+    none => every failure in @verdicts {
+      not rules.reaches_past(@verdicts, failure.comparison, pass)
+    }
+  }
 
   Comparison { instrument, date, .. } = pass
   failed_on = try @failures.first_after(instrument, date)

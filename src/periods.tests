@@ -53,3 +53,22 @@ test "an adjustment ends its own doubt if it's sound" {
   expect period_of(sound(5, :adjusted_calibration), []) == days(none, 5)
   expect period_of(unsound(5, :adjusted_calibration), []) == days(none, none)
 }
+
+test "a pass that can't be relied on leaves the days up to it open to the next failure" {
+  pass = unsound(4, each(:passed_check, :passed_calibration))
+  others = [sound(2, :passed_check), sound(7, :failed_check), sound(9, :failed_check)]
+  expect Bounds.of(others + [pass]).uncleared_period(pass.comparison) == (day(7), days(2, 4))
+}
+
+test "it leaves nothing open unless a later failure of its own instrument reaches back past it" {
+  pass = unsound(4, :passed_check)
+  elsewhere = comparison("id", 7, "scale", :failed_check, "block")
+  others: List<Verdict> = each(
+    [sound(3, :failed_check)],
+    [sound(4, :failed_check)],
+    [Verdict { comparison: elsewhere, is_sound: true }],
+    [sound(4, :passed_check), sound(7, :failed_check)],
+    [sound(6, :passed_check), sound(7, :failed_check)],
+  )
+  expect Bounds.of(others + [pass]).uncleared_period(pass.comparison) is none
+}

@@ -65,6 +65,26 @@ pub spec fn failure_reaches(verdicts: [Verdict], failure: Verdict, point: Point)
     or (not is_sound_recalibration(failure) and runs_forward(verdicts, failure.comparison, point))
 }
 
+// A comparison passed, and yet a later failure of the same instrument reaches back past it, since
+// neither it nor any other check from that date on is defensible.
+pub spec fn reaches_past(verdicts: [Verdict], failure: Comparison, pass: Comparison) -> Bool {
+  is_failure(failure)
+    and not is_failure(pass)
+    and pass.date < failure.date
+    and reaches_back(verdicts, failure, subject(pass))
+    and not any check in verdicts {
+      is_defensible_check(check) and subject(check.comparison) == subject(pass)
+    }
+}
+
+// Such a pass leaves the dates up to its own open to that failure.
+pub spec fn leaves_uncleared(verdicts: [Verdict], pass: Comparison, point: Point) -> Bool {
+  point.date <= pass.date and any failure in verdicts {
+    reaches_past(verdicts, failure.comparison, pass)
+      and reaches_back(verdicts, failure.comparison, point)
+  }
+}
+
 // An instrument is in doubt if its own failure reaches that date, or if it has inherited doubt by
 // being calibrated against a doubtful standard.
 pub spec fn is_in_doubt(verdicts: [Verdict], point: Point) -> Bool {
@@ -95,10 +115,18 @@ pub spec fn is_inherited_period(verdicts: [Verdict], start: Comparison, period: 
   every point: Point { period.covers(point) == runs_forward(verdicts, start, point) }
 }
 
-pub spec fn is_within_a_failure(verdicts: [Verdict], period: Period) -> Bool {
-  any failure in verdicts {
-    is_failure(failure.comparison) and every point: Point {
-      if period.covers(point) { reaches_back(verdicts, failure.comparison, point) }
-    }
+pub spec fn is_uncleared_period(verdicts: [Verdict], pass: Comparison, period: Period) -> Bool {
+  every point: Point {
+    period.covers(point) == leaves_uncleared(verdicts, pass, point)
   }
+}
+
+// The earliest failure that reaches back past `pass` was on `date`.
+pub spec fn is_first_reached_past(verdicts: [Verdict], pass: Comparison, date: Date) -> Bool {
+  (any failure in verdicts {
+    reaches_past(verdicts, failure.comparison, pass) and failure.comparison.date == date
+  })
+    and every failure in verdicts {
+      if reaches_past(verdicts, failure.comparison, pass) { date <= failure.comparison.date }
+    }
 }

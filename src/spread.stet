@@ -28,7 +28,8 @@ pub spec fn is_true_link(verdicts: [Verdict], link: Link) -> Bool {
         and rules.is_failure_period(verdicts, verdict, link.period)
       :inherited(_) => rules.is_calibration(link.comparison)
         and rules.is_inherited_period(verdicts, link.comparison, link.period)
-      :undermined(_, _) => rules.is_within_a_failure(verdicts, link.period)
+      :undermined(_, failed_on) => rules.is_first_reached_past(verdicts, link.comparison, failed_on)
+        and rules.is_uncleared_period(verdicts, link.comparison, link.period)
     }
   }
 }
