@@ -79,10 +79,19 @@ pub data NotAFailure {}
 // Finds the measurements that one failure has a part in. The other failures still count in deciding
 // which comparisons are sound.
 pub fn find_for(lab: Lab, failure_id: Str) -> Impact {
-  claim if succeeds { result.is_about(lab) }
+  claim succeeds
+    == (lab.records.get(failure_id) is some(:comparison(failure)) and rules.is_failure(failure))
   claim if succeeds {
-    every link in result.links {
-      if link.cause is :failure { link.comparison.id == failure_id }
+    result.is_about(lab) and spread.start_at(result.links, failure_id)
+  }
+
+  // A measurement is listed if a chain leads from it to that failure, and only then.
+  claim if succeeds {
+    every _, record in lab.records {
+      if record is :measurement(measurement) {
+        is_listed(result.findings, measurement)
+          == rules.is_reached(result.verdicts, failure_id, rules.taken(measurement))
+      }
     }
   }
 
@@ -91,8 +100,8 @@ pub fn find_for(lab: Lab, failure_id: Str) -> Impact {
 
   entries = lab.in_id_order()
   (verdicts, _) = soundness.judge(comparisons_in(entries))
-  failure = soundness.failures_in(verdicts).filter(verdict => verdict.comparison.id == failure_id)
-  links = spread.spread(verdicts, failure).links
+  links = spread.spread(verdicts, failure_id).links
+  proof spread.links_cover_what_is_reached(links, verdicts, failure_id)
   findings = findings_for(measurements_in(entries), links)
   Impact { verdicts, links, findings }
 }

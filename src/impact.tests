@@ -137,6 +137,7 @@ test "one failure's findings have all that would be clear without it, and togeth
   for failure in events.filter(event => event.outcome.is_failure) {
     impact = find_for(lab, failure.id)
     expect chain_ids(impact).all(ids => ids.last() == failure.id)
+    expect days_in(impact) == Set.of(model.reached_by([failure], events).keys())
 
     had_it_passed = events.map(event => if event != failure {
       event

@@ -46,14 +46,56 @@ pub fn records_of(events: [Event]) -> List<Record> {
   entries
 }
 
-// Starts from the widest doubt that could be, and narrows it until it's consistent.
 pub fn in_doubt(events: [Event]) -> Days {
+  doubt_from(events.filter(is_failure), events, sound_events(events))
+}
+
+// Starts from the widest doubt that could be, and narrows it until it's consistent.
+fn sound_events(events: [Event]) -> List<Event> {
   var sound = List<Event>()
   loop {
     doubt = doubt_from(events.filter(is_failure), events, sound)
     cleared = events.filter(event => not doubt.has((event.standard, event.day)))
-    if cleared == sound { return doubt }
+    if cleared == sound { return sound }
     sound = cleared
+  }
+}
+
+// Returns the days that `failures` reach, each with the number of links in its shortest chain.
+pub fn reached_by(failures: [Event], events: [Event]) -> Map<(Text, Int), Int> {
+  sound = sound_events(events)
+  var lengths = Map<(Text, Int), Int>(), doubt = Days()
+  for failure in failures {
+    reach_back(edit doubt, failure, sound)
+    run_forward(edit doubt, failure, sound)
+  }
+
+  for length in 1..=events.size {
+    for place in doubt {
+      if not lengths.has(place) { lengths[place] = length }
+    }
+
+    for event in events.filter(event => lengths.has((event.standard, event.day))) {
+      if is_calibration(event) { run_forward(edit doubt, event, sound) }
+      if not is_failure(event) { leave_uncleared(edit doubt, event, events, sound) }
+    }
+  }
+
+  lengths
+}
+
+// Walks on from a pass that doesn't count. If a failure comes before a check that does count, the
+// failure's doubt comes back through the pass.
+fn leave_uncleared(edit doubt: Days, pass: Event, events: [Event], sound: [Event]) {
+  for day in pass.day..=last_day {
+    that_day = events.filter(e => e.instrument == pass.instrument and e.day == day)
+    if day > pass.day and that_day.any(is_failure) {
+      doubt.add((pass.instrument, pass.day))
+      reach_back(edit doubt, pass, sound)
+      return
+    }
+
+    if that_day.any(e => sound.has(e) and ends_well(e)) { return }
   }
 }
 

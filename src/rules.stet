@@ -98,6 +98,33 @@ pub spec fn casts_doubt(verdicts: [Verdict], verdict: Verdict, point: Point) -> 
       and runs_forward(verdicts, verdict.comparison, point))
 }
 
+// Where doubt about a comparison's standard puts the comparison's own instrument in doubt.
+pub spec fn passes_on(verdicts: [Verdict], comparison: Comparison, point: Point) -> Bool {
+  (is_calibration(comparison) and runs_forward(verdicts, comparison, point))
+    or leaves_uncleared(verdicts, comparison, point)
+}
+
+// The failure whose id is `named`, or any failure if that's none.
+pub spec fn is_followed(comparison: Comparison, named: Text?) -> Bool {
+  is_failure(comparison) and if named is some(id) { comparison.id == id }
+}
+
+// A chain of at most `length` comparisons leads from `point` up to a failure that's followed.
+pub spec fn is_traced(verdicts: [Verdict], named: Text?, point: Point, length: Int) -> Bool {
+  decreases length
+
+  length > 0 and any verdict in verdicts {
+    (is_followed(verdict.comparison, named) and failure_reaches(verdicts, verdict, point))
+      or (passes_on(verdicts, verdict.comparison, point)
+        and is_traced(verdicts, named, reference(verdict.comparison), length - 1))
+  }
+}
+
+// A chain of any length does.
+pub spec fn is_reached(verdicts: [Verdict], named: Text?, point: Point) -> Bool {
+  any length: Int { is_traced(verdicts, named, point, length) }
+}
+
 // A comparison is sound exactly when its standard was free of doubt on that date.
 pub spec fn are_consistent(verdicts: [Verdict]) -> Bool {
   every verdict in verdicts {

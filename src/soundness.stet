@@ -20,7 +20,7 @@ pub fn judge(comparisons: [Comparison]) -> (List<Verdict>, List<Link>) {
   claim every verdict in result.0 { comparisons.has(verdict.comparison) }
   claim every comparison in comparisons { has_verdict(result.0, comparison) }
   claim rules.are_consistent(result.0)
-  claim spread.are_true(result.1, result.0) and spread.are_connected(result.1)
+  claim spread.are_all_links(result.1, result.0, none)
   claim every point: Point {
     spread.any_covers(result.1, point) == rules.is_in_doubt(result.0, point)
   }
@@ -28,7 +28,7 @@ pub fn judge(comparisons: [Comparison]) -> (List<Verdict>, List<Link>) {
   sorted = comparisons.sorted_by(spread.use_of_standard)
   var verdicts = sorted.map(comparison => Verdict { comparison, is_sound: false })
   loop {
-    Spread { links, is_reached } = spread.spread(verdicts, failures_in(verdicts))
+    Spread { links, is_reached } = spread.spread(verdicts, none)
     if every at, verdict in verdicts { verdict.is_sound == not is_reached[at] } {
       proof links_cover_the_doubt(verdicts, links)
       return (verdicts, links)
@@ -40,30 +40,12 @@ pub fn judge(comparisons: [Comparison]) -> (List<Verdict>, List<Link>) {
 
 // Once a round changes no verdict, its links cover just what the rules put in doubt.
 proof fn links_cover_the_doubt(verdicts: [Verdict], links: [Link]) {
-  require spread.are_true(links, verdicts), spread.are_connected(links)
+  require spread.are_all_links(links, verdicts, none)
   require every verdict in verdicts {
     verdict.is_sound == not spread.any_covers(links, rules.reference(verdict.comparison))
-  }
-
-  require every verdict in verdicts {
-    if rules.is_failure(verdict.comparison) { spread.has_failure(links, verdicts, verdict) }
-  }
-
-  require every verdict in verdicts {
-    if not verdict.is_sound { spread.is_passed_on(links, verdicts, verdict.comparison) }
   }
 
   claim every point: Point {
     spread.any_covers(links, point) == rules.is_in_doubt(verdicts, point)
   }
-}
-
-pub fn failures_in(verdicts: [Verdict]) -> List<Verdict> {
-  claim every verdict: Verdict {
-    result.has(verdict) == (verdicts.has(verdict) and rules.is_failure(verdict.comparison))
-  }
-
-  verdicts
-    .filter(verdict => verdict.comparison.outcome.is_failure)
-    .sorted_by(verdict => verdict.comparison.date)
 }

@@ -42,12 +42,10 @@ pub spec fn source_of(link: Link) -> Size? {
   if link.cause is :inherited(source) | :undermined(source, _) { source } else { none }
 }
 
-// Every chain starts at one of these failures.
-pub spec fn start_at(links: [Link], failures: [Verdict]) -> Bool {
+// Every chain starts at a failure that's followed.
+pub spec fn start_at(links: [Link], named: Text?) -> Bool {
   every link in links {
-    if link.cause is :failure {
-      any failure in failures { failure.comparison == link.comparison }
-    }
+    if link.cause is :failure { rules.is_followed(link.comparison, named) }
   }
 }
 
@@ -64,15 +62,33 @@ pub spec fn any_covers(links: [Link], point: Point) -> Bool {
   any link in links { link.period.covers(point) }
 }
 
-pub spec fn has_failure(links: [Link], verdicts: [Verdict], failure: Verdict) -> Bool {
-  any link in links { rules.is_failure_period(verdicts, failure, link.period) }
+spec fn has_failures(links: [Link], verdicts: [Verdict], named: Text?) -> Bool {
+  every failure in verdicts {
+    if rules.is_followed(failure.comparison, named) {
+      any link in links { rules.is_failure_period(verdicts, failure, link.period) }
+    }
+  }
 }
 
-// If the comparison is a calibration, its instrument has inherited the doubt.
-pub spec fn is_passed_on(links: [Link], verdicts: [Verdict], comparison: Comparison) -> Bool {
-  if rules.is_calibration(comparison) {
-    any link in links { rules.is_inherited_period(verdicts, comparison, link.period) }
+// The links cover all that the comparison puts in doubt when its standard is.
+spec fn is_passed_on(links: [Link], verdicts: [Verdict], comparison: Comparison) -> Bool {
+  every point: Point {
+    if rules.passes_on(verdicts, comparison, point) { any_covers(links, point) }
   }
+}
+
+// No link is made up, and none is left out: no failure that's followed, and nothing that follows
+// from the use of a standard within a link's period.
+pub spec fn are_all_links(links: [Link], verdicts: [Verdict], named: Text?) -> Bool {
+  are_true(links, verdicts)
+    and are_connected(links)
+    and start_at(links, named)
+    and has_failures(links, verdicts, named)
+    and every verdict in verdicts {
+      if any_covers(links, rules.reference(verdict.comparison)) {
+        is_passed_on(links, verdicts, verdict.comparison)
+      }
+    }
 }
 
 // When a comparison relied on its standard.
@@ -80,30 +96,19 @@ pub fn use_of_standard(comparison: Comparison) -> Point {
   Point { instrument: comparison.standard, date: comparison.date }
 }
 
-// Spreads doubt from `failures`. The verdicts have to be in the order of `use_of_standard`.
+// Spreads doubt from the failure whose id is `named`, or from all of them if that's none. The
+// verdicts have to be in the order of `use_of_standard`.
 // The search is breadth first, so links with shorter chains come first.
-pub fn spread(verdicts: [Verdict], failures: [Verdict]) -> Spread {
-  proved require every failure in failures {
-    verdicts.has(failure) and rules.is_failure(failure.comparison)
-  }
-
-  claim are_true(result.links, verdicts)
-  claim are_connected(result.links) and start_at(result.links, failures)
-
-  // Nothing is left out: no failure, and no calibration against a standard that's been reached.
-  claim every failure in failures { has_failure(result.links, verdicts, failure) }
+pub fn spread(verdicts: [Verdict], named: Text?) -> Spread {
+  claim are_all_links(result.links, verdicts, named)
   claim result.is_reached.size == verdicts.size
   claim every at, verdict in verdicts {
     result.is_reached[at] == any_covers(result.links, rules.reference(verdict.comparison))
   }
 
-  claim every at, verdict in verdicts {
-    if result.is_reached[at] { is_passed_on(result.links, verdicts, verdict.comparison) }
-  }
-
   bounds = Bounds.of(verdicts)
   uses = Timeline.of_sorted(verdicts.map(verdict => use_of_standard(verdict.comparison)))
-  var links = failures.map(failure => Link {
+  var links = failures_in(verdicts, named).map(failure => Link {
     comparison: failure.comparison,
     cause: :failure,
     period: bounds.failure_period(failure),
@@ -112,7 +117,8 @@ pub fn spread(verdicts: [Verdict], failures: [Verdict]) -> Spread {
   var sweep = Sweep.new(verdicts.size), source: Size = 0
   while source < links.size {
     invariant source <= links.size and sweep.size() == verdicts.size
-    invariant are_connected(links) and start_at(links, failures)
+    invariant are_true(links, verdicts) and are_connected(links)
+    invariant start_at(links, named) and has_failures(links, verdicts, named)
     invariant every at, verdict in verdicts {
       sweep.is_taken(at) == any_covers(links[..source], rules.reference(verdict.comparison))
     }
@@ -128,6 +134,17 @@ pub fn spread(verdicts: [Verdict], failures: [Verdict]) -> Spread {
   }
 
   Spread { links, is_reached: List.filled_by(verdicts.size, at => sweep.is_taken(at)) }
+}
+
+fn failures_in(verdicts: [Verdict], named: Text?) -> List<Verdict> {
+  claim every verdict: Verdict {
+    result.has(verdict) == (verdicts.has(verdict) and rules.is_followed(verdict.comparison, named))
+  }
+
+  verdicts
+    .filter(verdict => verdict.comparison.outcome.is_failure)
+    .filter(verdict => named is none or named == verdict.comparison.id)
+    .sorted_by(verdict => verdict.comparison.date)
 }
 
 // Returns the links that follow when link `source` has the standards of the `reached` comparisons
@@ -159,4 +176,73 @@ fn links_below(source: Size, reached: [Size], verdicts: [Verdict], bounds: Bound
   }
 
   links
+}
+
+// The links cover a point if a chain leads from it to a failure that's followed, and only then.
+pub proof fn links_cover_what_is_reached(links: [Link], verdicts: [Verdict], named: Text?) {
+  require are_all_links(links, verdicts, named)
+  claim every point: Point {
+    any_covers(links, point) == rules.is_reached(verdicts, named, point)
+  }
+
+  prove every point: Point {
+    every length: Int {
+      if rules.is_traced(verdicts, named, point, length) { any_covers(links, point) }
+    }
+  } by {
+    chain_is_covered(links, verdicts, named, point, length)
+  }
+
+  prove every at, link in links {
+    every point: Point {
+      if link.period.covers(point) { rules.is_traced(verdicts, named, point, at + 1) }
+    }
+  } by {
+    link_is_traced(links, verdicts, named, at, point, at + 1)
+  }
+}
+
+proof fn chain_is_covered(
+  links: [Link],
+  verdicts: [Verdict],
+  named: Text?,
+  point: Point,
+  length: Int,
+) {
+  require are_all_links(links, verdicts, named), rules.is_traced(verdicts, named, point, length)
+  decreases length
+  claim any_covers(links, point)
+
+  prove every verdict in verdicts {
+    if rules.is_traced(verdicts, named, rules.reference(verdict.comparison), length - 1) {
+      any_covers(links, rules.reference(verdict.comparison))
+    }
+  } by {
+    chain_is_covered(links, verdicts, named, rules.reference(verdict.comparison), length - 1)
+  }
+}
+
+proof fn link_is_traced(
+  links: [Link],
+  verdicts: [Verdict],
+  named: Text?,
+  at: Int,
+  point: Point,
+  length: Int,
+) {
+  require are_true(links, verdicts), are_connected(links), start_at(links, named)
+  require 0 <= at < links.size, links[at].period.covers(point), at < length
+  decreases at
+  claim rules.is_traced(verdicts, named, point, length)
+
+  if source_of(links[at]) is some(source) {
+    link_is_traced(
+      links,
+      verdicts,
+      named,
+      source,
+      rules.reference(links[at].comparison),
+      length - 1,
+    )
+  }
 }

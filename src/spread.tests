@@ -3,7 +3,7 @@ import ./samples { comparison, day }
 fn spread_failures(comparisons: [Comparison]) -> Spread {
   verdicts = comparisons.sorted_by(use_of_standard)
     .map(made => Verdict { comparison: made, is_sound: made.standard == "national" })
-  spread(verdicts, verdicts.filter(verdict => verdict.comparison.outcome.is_failure))
+  spread(verdicts, none)
 }
 
 fn causes(found: Spread) -> List<(Text, Cause)> {
