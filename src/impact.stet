@@ -11,6 +11,8 @@ import ./timeline { Point, Timeline }
 pub data Finding { measurement: Measurement, link: Size }
 
 pub type Impact {
+  // The id of the failure that was followed, or none if all of them were.
+  pub readonly named: Text?,
   // Whether each comparison's standard was free of doubt.
   pub readonly verdicts: List<Verdict>,
   // The failures come first, in the order of their dates.
@@ -20,11 +22,15 @@ pub type Impact {
 }
   // A comparison is only relied on if its standard was free of doubt, and then it always is.
   claim rules.are_consistent(@verdicts)
-  claim spread.are_true(@links, @verdicts) and spread.are_connected(@links)
-  claim every finding in @findings { is_covered(finding, @links) }
+  claim spread.are_all_links(@links, @verdicts, @named)
+  claim every finding in @findings {
+    is_first_to_cover(@links, finding.link, rules.taken(finding.measurement))
+  }
 
-spec fn is_covered(finding: Finding, links: [Link]) -> Bool {
-  finding.link < links.size and links[finding.link].period.covers(rules.taken(finding.measurement))
+spec fn is_first_to_cover(links: [Link], at: Int, point: Point) -> Bool {
+  0 <= at < links.size
+    and links[at].period.covers(point)
+    and every earlier in 0..at { not links[earlier].period.covers(point) }
 }
 
 // The verdicts are about all of the lab's comparisons, and the findings only about its
@@ -43,7 +49,7 @@ pub spec fn is_listed(findings: [Finding], measurement: Measurement) -> Bool {
 
 // Finds every measurement that's in doubt because of any failure.
 pub fn find(lab: Lab) -> Impact {
-  claim result.is_about(lab)
+  claim result.is_about(lab) and result.named is none
 
   // A measurement is listed if it's in doubt, and only then.
   claim every _, record in lab.records {
@@ -70,7 +76,7 @@ pub proof fn order_of_entry_is_ignored(a: Lab, b: Lab) {
 fn find_in(entries: [Record]) -> Impact {
   (verdicts, links) = soundness.judge(comparisons_in(entries))
   findings = findings_for(measurements_in(entries), links)
-  Impact { verdicts, links, findings }
+  Impact { named: none, verdicts, links, findings }
 }
 
 // The failure for an id that isn't a failed check's or a failed or adjusted calibration's.
@@ -81,9 +87,7 @@ pub data NotAFailure {}
 pub fn find_for(lab: Lab, failure_id: Str) -> Impact {
   claim succeeds
     == (lab.records.get(failure_id) is some(:comparison(failure)) and rules.is_failure(failure))
-  claim if succeeds {
-    result.is_about(lab) and spread.start_at(result.links, failure_id)
-  }
+  claim if succeeds { result.is_about(lab) and result.named == failure_id }
 
   // A measurement is listed if a chain leads from it to that failure, and only then.
   claim if succeeds {
@@ -103,7 +107,7 @@ pub fn find_for(lab: Lab, failure_id: Str) -> Impact {
   links = spread.spread(verdicts, failure_id).links
   proof spread.links_cover_what_is_reached(links, verdicts, failure_id)
   findings = findings_for(measurements_in(entries), links)
-  Impact { verdicts, links, findings }
+  Impact { named: failure_id, verdicts, links, findings }
 }
 
 // Whichever call made an Impact, all that it lists is in doubt.
@@ -138,14 +142,21 @@ pub proof fn no_doubt_without_a_failure(impact: Impact) {
 // chains lead to a failure, this is one of the shortest.
 pub fn Impact.chain(self, finding: Finding) -> List<Link> {
   claim terminates
-  claim if @findings.has(finding) { is_chain(result, rules.taken(finding.measurement)) }
   claim every link in result { @links.has(link) }
+  claim if @findings.has(finding) { @is_chain(result, rules.taken(finding.measurement)) }
+  claim if @findings.has(finding) {
+    rules.is_shortest(@verdicts, @named, rules.taken(finding.measurement), result.size)
+  }
 
+  proof if @findings.has(finding) { first_link_is_nearest(self, finding) }
   var chain = List<Link>(), at = finding.link
   loop {
     decreases at
+    invariant every link in chain { @links.has(link) and link.cause is not :failure }
     invariant if @findings.has(finding) {
-      at < @links.size and leads_up(chain + [@links[at]], rules.taken(finding.measurement))
+      at < @links.size
+        and leads_up(chain + [@links[at]], rules.taken(finding.measurement))
+        and chain.size + @links[at].length == @links[finding.link].length
     }
 
     chain.push(@links[at])
@@ -156,8 +167,12 @@ pub fn Impact.chain(self, finding: Finding) -> List<Link> {
   }
 }
 
-pub spec fn is_chain(chain: [Link], start: Point) -> Bool {
-  leads_up(chain, start) and chain[chain.size - 1].cause is :failure
+// Each link is true, and the last alone is there as a failure, which is one that was followed.
+pub spec fn Impact.is_chain(self, chain: [Link], start: Point) -> Bool {
+  leads_up(chain, start)
+    and spread.are_true(chain, @verdicts)
+    and spread.start_at(chain, @named)
+    and every at, link in chain { (link.cause is :failure) == (at == chain.size - 1) }
 }
 
 // The first link's period has `start` in it, and each other's has the use of a standard by the link
@@ -168,10 +183,27 @@ spec fn leads_up(chain: [Link], start: Point) -> Bool {
   }
 }
 
+proof fn first_link_is_nearest(impact: Impact, finding: Finding) {
+  require impact.findings.has(finding)
+
+  spec start = rules.taken(finding.measurement)
+  claim rules.is_shortest(impact.verdicts, impact.named, start, impact.links[finding.link].length)
+
+  spread.link_is_traced(impact.links, impact.verdicts, impact.named, finding.link, start)
+  prove every length: Int {
+    if rules.is_traced(impact.verdicts, impact.named, start, length) {
+      spread.covers_within(impact.links, start, length)
+    }
+  } by {
+    spread.chain_is_covered(impact.links, impact.verdicts, impact.named, start, length)
+  }
+}
+
 // Pairs each measurement that's in a link's period with the first such link.
 fn findings_for(measurements: [Measurement], links: [Link]) -> List<Finding> {
   claim every finding in result {
-    measurements.has(finding.measurement) and is_covered(finding, links)
+    measurements.has(finding.measurement)
+      and is_first_to_cover(links, finding.link, rules.taken(finding.measurement))
   }
 
   claim every measurement in measurements {
@@ -197,7 +229,7 @@ fn first_links(uses: Timeline, links: [Link]) -> List<Size?> {
   claim result.size == uses.points.size
   claim every at, point in uses.points {
     match result[at] {
-      some(first) => first < links.size and links[first].period.covers(point)
+      some(first) => is_first_to_cover(links, first, point)
       none => not spread.any_covers(links, point)
     }
   }
@@ -206,13 +238,16 @@ fn first_links(uses: Timeline, links: [Link]) -> List<Size?> {
   for position, link in links {
     invariant every at, point in uses.points {
       match first_link[at] {
-        some(first) => first < links.size and links[first].period.covers(point)
+        some(first) => is_first_to_cover(links, first, point)
         none => not sweep.is_taken(at) and not spread.any_covers(links[..position], point)
       }
     }
 
+    invariant every at in 0..uses.points.size { sweep.is_taken(at) == (first_link[at] is not none) }
+
     (start, end) = uses.span(link.period)
     taken = sweep.take_range(start, end)
+    prove every at in taken { is_first_to_cover(links, position, uses.points[at]) }
     spec before = first_link
     for done, at in taken {
       invariant every i in 0..before.size {

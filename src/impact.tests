@@ -119,6 +119,16 @@ fn days_in(impact: Impact) -> model.Days {
   )
 }
 
+fn chain_lengths(impact: Impact) -> Map<(Text, Int), Int> {
+  Map.of(
+    impact.findings,
+    finding => (
+      (copy finding.measurement.instrument, finding.measurement.date.day_of_year()),
+      impact.chain(finding).size,
+    ),
+  )
+}
+
 test "the findings match the model's" {
   var rng = random.new(each(0..1000))
   events = model.random_events(edit rng)
@@ -126,6 +136,8 @@ test "the findings match the model's" {
   expected = model.in_doubt(events)
   expect days_in(impact) == expected
   expect impact.findings.size == expected.size
+  failures = events.filter(event => event.outcome.is_failure)
+  expect chain_lengths(impact) == model.reached_by(failures, events)
 }
 
 test "one failure's findings have all that would be clear without it, and together they're all" {
@@ -137,7 +149,7 @@ test "one failure's findings have all that would be clear without it, and togeth
   for failure in events.filter(event => event.outcome.is_failure) {
     impact = find_for(lab, failure.id)
     expect chain_ids(impact).all(ids => ids.last() == failure.id)
-    expect days_in(impact) == Set.of(model.reached_by([failure], events).keys())
+    expect chain_lengths(impact) == model.reached_by([failure], events)
 
     had_it_passed = events.map(event => if event != failure {
       event

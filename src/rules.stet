@@ -120,6 +120,13 @@ pub spec fn is_traced(verdicts: [Verdict], named: Text?, point: Point, length: I
   }
 }
 
+// A chain of that length does, and no shorter one.
+pub spec fn is_shortest(verdicts: [Verdict], named: Text?, point: Point, length: Int) -> Bool {
+  is_traced(verdicts, named, point, length) and every other: Int {
+    if is_traced(verdicts, named, point, other) { length <= other }
+  }
+}
+
 // A chain of any length does.
 pub spec fn is_reached(verdicts: [Verdict], named: Text?, point: Point) -> Bool {
   any length: Int { is_traced(verdicts, named, point, length) }

@@ -14,8 +14,9 @@ pub type Cause =
   // It passed, but can't be relied on, so the instrument's own failure reaches back past it.
   | undermined(source: Size, failed_on: Date)
 
-// One step in a chain: a comparison, and the period that it puts in doubt.
-pub data Link { comparison: Comparison, cause: Cause, period: Period }
+// One step in a chain: a comparison, and the period that it puts in doubt. `length` counts the
+// links from this one to the failure, with both ends.
+pub data Link { comparison: Comparison, cause: Cause, period: Period, length: Int }
 
 // `is_reached` says of each comparison whether one of the links has its standard in doubt.
 pub data Spread { links: List<Link>, is_reached: List<Bool> }
@@ -52,9 +53,18 @@ pub spec fn start_at(links: [Link], named: Text?) -> Bool {
 // Each link is a failure, or used its standard within the period of an earlier link.
 pub spec fn are_connected(links: [Link]) -> Bool {
   every at, link in links {
-    if source_of(link) is some(source) {
-      source < at and links[source].period.covers(rules.reference(link.comparison))
+    match source_of(link) {
+      none => link.length == 1
+      some(source) => source < at
+        and links[source].period.covers(rules.reference(link.comparison))
+        and link.length == links[source].length + 1
     }
+  }
+}
+
+pub spec fn are_shortest_first(links: [Link]) -> Bool {
+  every at, link in links {
+    every earlier in 0..at { links[earlier].length <= link.length }
   }
 }
 
@@ -62,33 +72,50 @@ pub spec fn any_covers(links: [Link], point: Point) -> Bool {
   any link in links { link.period.covers(point) }
 }
 
+pub spec fn covers_within(links: [Link], point: Point, length: Int) -> Bool {
+  any link in links { link.length <= length and link.period.covers(point) }
+}
+
 spec fn has_failures(links: [Link], verdicts: [Verdict], named: Text?) -> Bool {
   every failure in verdicts {
     if rules.is_followed(failure.comparison, named) {
-      any link in links { rules.is_failure_period(verdicts, failure, link.period) }
+      any link in links {
+        link.length == 1 and rules.is_failure_period(verdicts, failure, link.period)
+      }
     }
   }
 }
 
-// The links cover all that the comparison puts in doubt when its standard is.
-spec fn is_passed_on(links: [Link], verdicts: [Verdict], comparison: Comparison) -> Bool {
+// The links cover all that the comparison puts in doubt when its standard is, by chains of at most
+// `length`.
+spec fn is_passed_on(
+  links: [Link],
+  verdicts: [Verdict],
+  comparison: Comparison,
+  length: Int,
+) -> Bool {
   every point: Point {
-    if rules.passes_on(verdicts, comparison, point) { any_covers(links, point) }
+    if rules.passes_on(verdicts, comparison, point) { covers_within(links, point, length) }
   }
 }
 
-// No link is made up, and none is left out: no failure that's followed, and nothing that follows
-// from the use of a standard within a link's period.
+// Doubt has been passed on from each use of a standard within the period of `source`.
+spec fn is_followed_up(links: [Link], verdicts: [Verdict], source: Link) -> Bool {
+  every verdict in verdicts {
+    if source.period.covers(rules.reference(verdict.comparison)) {
+      is_passed_on(links, verdicts, verdict.comparison, source.length + 1)
+    }
+  }
+}
+
+// No link is made up, and none is left out.
 pub spec fn are_all_links(links: [Link], verdicts: [Verdict], named: Text?) -> Bool {
   are_true(links, verdicts)
     and are_connected(links)
+    and are_shortest_first(links)
     and start_at(links, named)
     and has_failures(links, verdicts, named)
-    and every verdict in verdicts {
-      if any_covers(links, rules.reference(verdict.comparison)) {
-        is_passed_on(links, verdicts, verdict.comparison)
-      }
-    }
+    and every link in links { is_followed_up(links, verdicts, link) }
 }
 
 // When a comparison relied on its standard.
@@ -112,6 +139,7 @@ pub fn spread(verdicts: [Verdict], named: Text?) -> Spread {
     comparison: failure.comparison,
     cause: :failure,
     period: bounds.failure_period(failure),
+    length: 1,
   })
 
   var sweep = Sweep.new(verdicts.size), source: Size = 0
@@ -123,17 +151,37 @@ pub fn spread(verdicts: [Verdict], named: Text?) -> Spread {
       sweep.is_taken(at) == any_covers(links[..source], rules.reference(verdict.comparison))
     }
 
-    invariant every at, verdict in verdicts {
-      if sweep.is_taken(at) { is_passed_on(links, verdicts, verdict.comparison) }
+    invariant are_shortest_first(links)
+    invariant if source < links.size {
+      every link in links { link.length <= links[source].length + 1 }
     }
+
+    invariant every at in 0..source { is_followed_up(links, verdicts, links[at]) }
 
     (start, end) = uses.span(links[source].period)
     reached = sweep.take_range(start, end)
-    links.append(links_below(source, reached, verdicts, bounds))
+    length = links[source].length + 1
+    below = links_below(source, length, reached, verdicts, bounds)
+    proof source_is_followed_up(links, below, verdicts, source)
+    links.append(below)
     source += 1
   }
 
   Spread { links, is_reached: List.filled_by(verdicts.size, at => sweep.is_taken(at)) }
+}
+
+// A use that an earlier link reached was passed on then, by a chain that's no longer.
+proof fn source_is_followed_up(links: [Link], below: [Link], verdicts: [Verdict], source: Int) {
+  require 0 <= source < links.size, are_shortest_first(links)
+  require every at in 0..source { is_followed_up(links, verdicts, links[at]) }
+  require every verdict in verdicts {
+    if links[source].period.covers(rules.reference(verdict.comparison)) {
+      any_covers(links[..source], rules.reference(verdict.comparison))
+        or is_passed_on(below, verdicts, verdict.comparison, links[source].length + 1)
+    }
+  }
+
+  claim every at in 0..=source { is_followed_up(links + below, verdicts, links[at]) }
 }
 
 fn failures_in(verdicts: [Verdict], named: Text?) -> List<Verdict> {
@@ -149,16 +197,25 @@ fn failures_in(verdicts: [Verdict], named: Text?) -> List<Verdict> {
 
 // Returns the links that follow when link `source` has the standards of the `reached` comparisons
 // in doubt.
-fn links_below(source: Size, reached: [Size], verdicts: [Verdict], bounds: Bounds) -> List<Link> {
+fn links_below(
+  source: Size,
+  length: Int,
+  reached: [Size],
+  verdicts: [Verdict],
+  bounds: Bounds,
+) -> List<Link> {
   proved require bounds.verdicts == verdicts
   claim every link in result {
-    is_true_link(verdicts, link) and source_of(link) == source and any at in reached {
-      verdicts.get(at) is some(verdict) and verdict.comparison == link.comparison
-    }
+    is_true_link(verdicts, link)
+      and source_of(link) == source
+      and link.length == length
+      and any at in reached {
+        verdicts.get(at) is some(verdict) and verdict.comparison == link.comparison
+      }
   }
 
   claim every at in reached {
-    verdicts.get(at) is some(verdict) and is_passed_on(result, verdicts, verdict.comparison)
+    verdicts.get(at) is some(verdict) and is_passed_on(result, verdicts, verdict.comparison, length)
   }
 
   var links = List<Link>()
@@ -166,12 +223,12 @@ fn links_below(source: Size, reached: [Size], verdicts: [Verdict], bounds: Bound
     comparison = verdicts[at].comparison
     if comparison.outcome.is_calibration {
       period = bounds.inherited_period(comparison)
-      links.push(Link { comparison, cause: :inherited(source), period })
+      links.push(Link { comparison, cause: :inherited(source), period, length })
     }
 
     if not comparison.outcome.is_failure
         and bounds.uncleared_period(comparison) is some((failed_on, period)) {
-      links.push(Link { comparison, cause: :undermined(source, failed_on), period })
+      links.push(Link { comparison, cause: :undermined(source, failed_on), period, length })
     }
   }
 
@@ -187,7 +244,7 @@ pub proof fn links_cover_what_is_reached(links: [Link], verdicts: [Verdict], nam
 
   prove every point: Point {
     every length: Int {
-      if rules.is_traced(verdicts, named, point, length) { any_covers(links, point) }
+      if rules.is_traced(verdicts, named, point, length) { covers_within(links, point, length) }
     }
   } by {
     chain_is_covered(links, verdicts, named, point, length)
@@ -195,14 +252,14 @@ pub proof fn links_cover_what_is_reached(links: [Link], verdicts: [Verdict], nam
 
   prove every at, link in links {
     every point: Point {
-      if link.period.covers(point) { rules.is_traced(verdicts, named, point, at + 1) }
+      if link.period.covers(point) { rules.is_traced(verdicts, named, point, link.length) }
     }
   } by {
-    link_is_traced(links, verdicts, named, at, point, at + 1)
+    link_is_traced(links, verdicts, named, at, point)
   }
 }
 
-proof fn chain_is_covered(
+pub proof fn chain_is_covered(
   links: [Link],
   verdicts: [Verdict],
   named: Text?,
@@ -211,38 +268,30 @@ proof fn chain_is_covered(
 ) {
   require are_all_links(links, verdicts, named), rules.is_traced(verdicts, named, point, length)
   decreases length
-  claim any_covers(links, point)
+  claim covers_within(links, point, length)
 
   prove every verdict in verdicts {
     if rules.is_traced(verdicts, named, rules.reference(verdict.comparison), length - 1) {
-      any_covers(links, rules.reference(verdict.comparison))
+      covers_within(links, rules.reference(verdict.comparison), length - 1)
     }
   } by {
     chain_is_covered(links, verdicts, named, rules.reference(verdict.comparison), length - 1)
   }
 }
 
-proof fn link_is_traced(
+pub proof fn link_is_traced(
   links: [Link],
   verdicts: [Verdict],
   named: Text?,
   at: Int,
   point: Point,
-  length: Int,
 ) {
   require are_true(links, verdicts), are_connected(links), start_at(links, named)
-  require 0 <= at < links.size, links[at].period.covers(point), at < length
+  require 0 <= at < links.size, links[at].period.covers(point)
   decreases at
-  claim rules.is_traced(verdicts, named, point, length)
+  claim rules.is_traced(verdicts, named, point, links[at].length)
 
   if source_of(links[at]) is some(source) {
-    link_is_traced(
-      links,
-      verdicts,
-      named,
-      source,
-      rules.reference(links[at].comparison),
-      length - 1,
-    )
+    link_is_traced(links, verdicts, named, source, rules.reference(links[at].comparison))
   }
 }
