@@ -49,6 +49,7 @@ pub spec fn is_listed(findings: [Finding], measurement: Measurement) -> Bool {
 
 // Finds every measurement that's in doubt because of any failure.
 pub fn find(lab: Lab) -> Impact {
+  claim terminates
   claim result.is_about(lab) and result.named is none
 
   // A measurement is listed if it's in doubt, and only then.
@@ -85,6 +86,7 @@ pub data NotAFailure {}
 // Finds the measurements that one failure has a part in. The other failures still count in deciding
 // which comparisons are sound.
 pub fn find_for(lab: Lab, failure_id: Str) -> Impact {
+  claim terminates
   claim succeeds
     == (lab.records.get(failure_id) is some(:comparison(failure)) and rules.is_failure(failure))
   claim if succeeds { result.is_about(lab) and result.named == failure_id }

@@ -139,6 +139,13 @@ pub spec fn are_consistent(verdicts: [Verdict]) -> Bool {
   }
 }
 
+// Two readings of the same comparisons, of which the first relies on none that the second doesn't.
+pub spec fn is_warier(wary: [Verdict], trusting: [Verdict]) -> Bool {
+  wary.size == trusting.size and every at, verdict in wary {
+    verdict.comparison == trusting[at].comparison and if verdict.is_sound { trusting[at].is_sound }
+  }
+}
+
 pub spec fn is_failure_period(verdicts: [Verdict], failure: Verdict, period: Period) -> Bool {
   every point: Point {
     period.covers(point) == failure_reaches(verdicts, failure, point)
@@ -163,4 +170,42 @@ pub spec fn is_first_reached_past(verdicts: [Verdict], pass: Comparison, date: D
     and every failure in verdicts {
       if reaches_past(verdicts, failure.comparison, pass) { date <= failure.comparison.date }
     }
+}
+
+// Relying on less never takes a chain away.
+pub proof fn wariness_keeps_chains(wary: [Verdict], trusting: [Verdict]) {
+  require is_warier(wary, trusting)
+  claim every point: Point {
+    if is_reached(trusting, none, point) { is_reached(wary, none, point) }
+  }
+
+  prove every point: Point {
+    every length: Int {
+      if is_traced(trusting, none, point, length) { is_traced(wary, none, point, length) }
+    }
+  } by {
+    wariness_keeps_chain(wary, trusting, point, length)
+  }
+}
+
+proof fn wariness_keeps_chain(wary: [Verdict], trusting: [Verdict], point: Point, length: Int) {
+  require is_warier(wary, trusting), is_traced(trusting, none, point, length)
+  decreases length
+  claim is_traced(wary, none, point, length)
+
+  prove every at, verdict in trusting {
+    if failure_reaches(trusting, verdict, point) { failure_reaches(wary, wary[at], point) }
+  }
+
+  prove every verdict in trusting {
+    if passes_on(trusting, verdict.comparison, point) { passes_on(wary, verdict.comparison, point) }
+  }
+
+  prove every verdict in trusting {
+    if is_traced(trusting, none, reference(verdict.comparison), length - 1) {
+      is_traced(wary, none, reference(verdict.comparison), length - 1)
+    }
+  } by {
+    wariness_keeps_chain(wary, trusting, reference(verdict.comparison), length - 1)
+  }
 }

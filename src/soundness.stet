@@ -17,6 +17,7 @@ pub spec fn has_verdict(verdicts: [Verdict], comparison: Comparison) -> Bool {
 // A round can only add to the sound comparisons, so the rounds end. The last one's links are
 // returned with the verdicts.
 pub fn judge(comparisons: [Comparison]) -> (List<Verdict>, List<Link>) {
+  claim terminates
   claim every verdict in result.0 { comparisons.has(verdict.comparison) }
   claim every comparison in comparisons { has_verdict(result.0, comparison) }
   claim rules.are_consistent(result.0)
@@ -28,14 +29,46 @@ pub fn judge(comparisons: [Comparison]) -> (List<Verdict>, List<Link>) {
   sorted = comparisons.sorted_by(spread.use_of_standard)
   var verdicts = sorted.map(comparison => Verdict { comparison, is_sound: false })
   loop {
+    decreases verdicts.count(verdict => not verdict.is_sound)
+    invariant are_sound_ones_clear(verdicts)
+
     Spread { links, is_reached } = spread.spread(verdicts, none)
+    proof spread.links_cover_what_is_reached(links, verdicts, none)
     if every at, verdict in verdicts { verdict.is_sound == not is_reached[at] } {
       proof links_cover_the_doubt(verdicts, links)
       return (verdicts, links)
     }
 
+    spec before = verdicts
     for at, edit verdict in verdicts { verdict.is_sound = not is_reached[at] }
+    proof round_adds_sound_ones(before, verdicts)
   }
+}
+
+spec fn are_sound_ones_clear(verdicts: [Verdict]) -> Bool {
+  every verdict in verdicts {
+    if verdict.is_sound {
+      not rules.is_reached(verdicts, none, rules.reference(verdict.comparison))
+    }
+  }
+}
+
+// A round accepts the comparisons whose standards no chain reached before it.
+spec fn is_round(before: [Verdict], after: [Verdict]) -> Bool {
+  before.size == after.size and every at, verdict in after {
+    verdict.comparison == before[at].comparison
+      and verdict.is_sound
+        == not rules.is_reached(before, none, rules.reference(verdict.comparison))
+  }
+}
+
+proof fn round_adds_sound_ones(before: [Verdict], after: [Verdict]) {
+  require is_round(before, after), are_sound_ones_clear(before)
+  require any at, verdict in before { verdict.is_sound != after[at].is_sound }
+  claim are_sound_ones_clear(after)
+  claim after.count(verdict => not verdict.is_sound) < before.count(verdict => not verdict.is_sound)
+
+  rules.wariness_keeps_chains(before, after)
 }
 
 // Once a round changes no verdict, its links cover just what the rules put in doubt.

@@ -127,6 +127,7 @@ pub fn use_of_standard(comparison: Comparison) -> Point {
 // verdicts have to be in the order of `use_of_standard`.
 // The search is breadth first, so links with shorter chains come first.
 pub fn spread(verdicts: [Verdict], named: Text?) -> Spread {
+  claim terminates
   claim are_all_links(result.links, verdicts, named)
   claim result.is_reached.size == verdicts.size
   claim every at, verdict in verdicts {
@@ -144,6 +145,7 @@ pub fn spread(verdicts: [Verdict], named: Text?) -> Spread {
 
   var sweep = Sweep.new(verdicts.size), source: Size = 0
   while source < links.size {
+    decreases 2 * sweep.untaken() + links.size - source
     invariant source <= links.size and sweep.size() == verdicts.size
     invariant are_true(links, verdicts) and are_connected(links)
     invariant start_at(links, named) and has_failures(links, verdicts, named)
@@ -205,6 +207,7 @@ fn links_below(
   bounds: Bounds,
 ) -> List<Link> {
   proved require bounds.verdicts == verdicts
+  claim result.size <= 2 * reached.size
   claim every link in result {
     is_true_link(verdicts, link)
       and source_of(link) == source
@@ -219,7 +222,9 @@ fn links_below(
   }
 
   var links = List<Link>()
-  for at in reached {
+  for done, at in reached {
+    invariant links.size <= 2 * done
+
     comparison = verdicts[at].comparison
     if comparison.outcome.is_calibration {
       period = bounds.inherited_period(comparison)

@@ -11,6 +11,14 @@ pub spec fn Sweep.size(self) -> Int { @skip_to.size }
 
 pub fn Sweep.is_taken(self, at: Int) -> Bool { 0 <= at < @skip_to.size and @skip_to[at] > at }
 
+pub spec fn Sweep.untaken(self) -> Int { count_untaken(@skip_to) }
+
+spec fn count_untaken(skip_to: [Size]) -> Int {
+  claim result >= 0
+
+  range_list(0, skip_to.size).count(at => skip_to[at] <= at)
+}
+
 pub fn Sweep.new(size: Size) -> Sweep {
   claim result.size() == size and every at in 0..size { not result.is_taken(at) }
 
@@ -27,6 +35,7 @@ pub fn Sweep.take_range(edit self, start: Size, end: Size) -> List<Size> {
 
   claim every at in result { start <= at < end and not (old self).is_taken(at) }
   claim every at in start..end { (old self).is_taken(at) or result.has(at) }
+  claim @untaken() == (old self).untaken() - result.size
 
   var taken = List<Size>(), at: Size = start
   while at < end {
@@ -34,6 +43,7 @@ pub fn Sweep.take_range(edit self, start: Size, end: Size) -> List<Size> {
       next <= @skip_to.size and every j in i..next { @skip_to[j] > j or at <= j < end }
     }
 
+    invariant count_untaken(@skip_to) == count_untaken(old @skip_to) - taken.size
     invariant every i in at..@skip_to.size { @skip_to[i] == (old @skip_to)[i] }
 
     next = @skip_to[at]
