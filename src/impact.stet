@@ -22,6 +22,9 @@ pub type Impact {
 }
   // A comparison is only relied on if its standard was free of doubt, and then it always is.
   claim rules.are_consistent(@verdicts)
+
+  // Where a circle allows more than one such answer, this picks out the cautious one.
+  claim rules.are_justified(@verdicts) and rules.are_cautious(@verdicts)
   claim spread.are_all_links(@links, @verdicts, @named)
   claim every finding in @findings {
     is_first_to_cover(@links, finding.link, rules.taken(finding.measurement))
@@ -138,6 +141,62 @@ pub proof fn no_doubt_without_a_failure(impact: Impact) {
   claim impact.findings.size == 0
 
   if impact.links.size > 0 { prove impact.links[0].cause is :failure }
+}
+
+// A standard calibrates a gauge, and later fails. If in between the two were only compared with
+// each other, both are in doubt for all of that time, however often they agreed.
+pub proof fn no_standard_is_cleared_by_its_own_gauge(
+  impact: Impact,
+  calibration: Comparison,
+  failure: Comparison,
+) {
+  require soundness.has_verdict(impact.verdicts, calibration), rules.is_calibration(calibration)
+  require soundness.has_verdict(impact.verdicts, failure), rules.is_failure(failure)
+  require failure.instrument == calibration.standard
+  require every verdict in impact.verdicts {
+    if is_meanwhile(rules.subject(verdict.comparison), calibration, failure)
+        and verdict.comparison.date != calibration.date
+        and verdict.comparison.date != failure.date {
+      is_meanwhile(rules.reference(verdict.comparison), calibration, failure)
+    }
+  }
+
+  claim every point: Point {
+    if is_meanwhile(point, calibration, failure) { rules.is_in_doubt(impact.verdicts, point) }
+  }
+
+  // Distrusting all that relied on either of them is justified, so the cautious reading does so.
+  spec other = impact.verdicts.map(verdict => Verdict {
+    comparison: verdict.comparison,
+    is_sound: not is_meanwhile(rules.reference(verdict.comparison), calibration, failure),
+  })
+
+  prove rules.have_same_comparisons(impact.verdicts, other)
+  prove every point: Point {
+    if is_meanwhile(point, calibration, failure) and point.instrument == failure.instrument {
+      rules.reaches_back(other, failure, point)
+        and rules.is_traced(other, none, point, 1)
+        and rules.is_reached(other, none, point)
+    }
+  }
+
+  prove every point: Point {
+    if is_meanwhile(point, calibration, failure) and point.instrument == calibration.instrument {
+      is_meanwhile(rules.reference(calibration), calibration, failure)
+        and rules.runs_forward(other, calibration, point)
+        and rules.is_traced(other, none, point, 2)
+        and rules.is_reached(other, none, point)
+    }
+  }
+
+  prove rules.are_justified(other)
+  prove rules.is_warier(impact.verdicts, other)
+}
+
+// The standard or the gauge, from the date of the calibration to that of the failure.
+pub spec fn is_meanwhile(point: Point, calibration: Comparison, failure: Comparison) -> Bool {
+  (point.instrument == calibration.standard or point.instrument == calibration.instrument)
+    and calibration.date <= point.date <= failure.date
 }
 
 // Returns the links from a finding's instrument up to the failure, which comes last. If several

@@ -139,10 +139,33 @@ pub spec fn are_consistent(verdicts: [Verdict]) -> Bool {
   }
 }
 
-// Two readings of the same comparisons, of which the first relies on none that the second doesn't.
+// Two readings of a lab have the same comparisons, and may differ on which are sound.
+pub spec fn have_same_comparisons(a: [Verdict], b: [Verdict]) -> Bool {
+  a.size == b.size and every at, verdict in a { verdict.comparison == b[at].comparison }
+}
+
+// The first reading relies on no comparison that the second doesn't.
 pub spec fn is_warier(wary: [Verdict], trusting: [Verdict]) -> Bool {
-  wary.size == trusting.size and every at, verdict in wary {
-    verdict.comparison == trusting[at].comparison and if verdict.is_sound { trusting[at].is_sound }
+  have_same_comparisons(wary, trusting) and every at, verdict in wary {
+    if verdict.is_sound { trusting[at].is_sound }
+  }
+}
+
+// A comparison is only distrusted if a chain leads from its standard to a failure. So a circle
+// can't put itself in doubt.
+pub spec fn are_justified(verdicts: [Verdict]) -> Bool {
+  every verdict in verdicts {
+    verdict.is_sound or is_reached(verdicts, none, reference(verdict.comparison))
+  }
+}
+
+// Whatever some justified reading distrusts, this one distrusts too. So a circle can't vouch for
+// itself, since there's a justified reading that relies on no part of it.
+pub spec fn are_cautious(verdicts: [Verdict]) -> Bool {
+  every other: List<Verdict> {
+    if have_same_comparisons(verdicts, other) and are_justified(other) {
+      is_warier(verdicts, other)
+    }
   }
 }
 

@@ -21,6 +21,7 @@ pub fn judge(comparisons: [Comparison]) -> (List<Verdict>, List<Link>) {
   claim every verdict in result.0 { comparisons.has(verdict.comparison) }
   claim every comparison in comparisons { has_verdict(result.0, comparison) }
   claim rules.are_consistent(result.0)
+  claim rules.are_justified(result.0) and rules.are_cautious(result.0)
   claim spread.are_all_links(result.1, result.0, none)
   claim every point: Point {
     spread.any_covers(result.1, point) == rules.is_in_doubt(result.0, point)
@@ -30,7 +31,7 @@ pub fn judge(comparisons: [Comparison]) -> (List<Verdict>, List<Link>) {
   var verdicts = sorted.map(comparison => Verdict { comparison, is_sound: false })
   loop {
     decreases verdicts.count(verdict => not verdict.is_sound)
-    invariant are_sound_ones_clear(verdicts)
+    invariant are_sound_ones_clear(verdicts) and rules.are_cautious(verdicts)
 
     Spread { links, is_reached } = spread.spread(verdicts, none)
     proof spread.links_cover_what_is_reached(links, verdicts, none)
@@ -42,6 +43,7 @@ pub fn judge(comparisons: [Comparison]) -> (List<Verdict>, List<Link>) {
     spec before = verdicts
     for at, edit verdict in verdicts { verdict.is_sound = not is_reached[at] }
     proof round_adds_sound_ones(before, verdicts)
+    proof round_stays_cautious(before, verdicts)
   }
 }
 
@@ -69,6 +71,20 @@ proof fn round_adds_sound_ones(before: [Verdict], after: [Verdict]) {
   claim after.count(verdict => not verdict.is_sound) < before.count(verdict => not verdict.is_sound)
 
   rules.wariness_keeps_chains(before, after)
+}
+
+proof fn round_stays_cautious(before: [Verdict], after: [Verdict]) {
+  require is_round(before, after), rules.are_cautious(before)
+  claim rules.are_cautious(after)
+
+  prove every other: List<Verdict> {
+    if rules.have_same_comparisons(after, other) and rules.are_justified(other) {
+      rules.is_warier(after, other)
+    }
+  } by {
+    prove rules.have_same_comparisons(before, other)
+    rules.wariness_keeps_chains(before, other)
+  }
 }
 
 // Once a round changes no verdict, its links cover just what the rules put in doubt.
