@@ -29,6 +29,7 @@ pub type Impact {
   claim every finding in @findings {
     is_first_to_cover(@links, finding.link, rules.taken(finding.measurement))
   }
+  claim @findings.all_distinct(finding => finding.measurement.id)
 
 spec fn is_first_to_cover(links: [Link], at: Int, point: Point) -> Bool {
   0 <= at < links.size
@@ -78,6 +79,8 @@ pub proof fn order_of_entry_is_ignored(a: Lab, b: Lab) {
 }
 
 fn find_in(entries: [Record]) -> Impact {
+  proved require entries.all_distinct(record => record.id())
+
   (verdicts, links) = soundness.judge(comparisons_in(entries))
   findings = findings_for(measurements_in(entries), links)
   Impact { named: none, verdicts, links, findings }
@@ -262,6 +265,8 @@ proof fn first_link_is_nearest(impact: Impact, finding: Finding) {
 
 // Pairs each measurement that's in a link's period with the first such link.
 fn findings_for(measurements: [Measurement], links: [Link]) -> List<Finding> {
+  proved require measurements.all_distinct(measurement => measurement.id)
+  claim result.all_distinct(finding => finding.measurement.id)
   claim every finding in result {
     measurements.has(finding.measurement)
       and is_first_to_cover(links, finding.link, rules.taken(finding.measurement))
@@ -278,6 +283,9 @@ fn findings_for(measurements: [Measurement], links: [Link]) -> List<Finding> {
     invariant every i in 0..at {
       if first_link[i] is not none { is_listed(findings, sorted[i]) }
     }
+
+    invariant findings.all_distinct(finding => finding.measurement.id)
+    invariant every finding in findings { sorted[..at].has(finding.measurement) }
 
     if first_link[at] is some(link) { findings.push(Finding { measurement, link }) }
   }
@@ -335,6 +343,8 @@ fn comparisons_in(entries: [Record]) -> List<Comparison> {
 }
 
 fn measurements_in(entries: [Record]) -> List<Measurement> {
+  proved require entries.all_distinct(record => record.id())
+  claim result.all_distinct(measurement => measurement.id)
   claim every measurement: Measurement {
     result.has(measurement) == entries.has(:measurement(measurement))
   }

@@ -97,6 +97,7 @@ spec fn is_own_standard(record: Record) -> Bool {
 // Returns the records in the order of their ids, which hides the order that they were entered in.
 pub fn Lab.in_id_order(self) -> List<Record> {
   claim every record: Record { result.has(record) == @has(record) }
+  claim result.all_distinct(record => record.id())
 
   @records.values().sorted_by(record => record.id())
 }
