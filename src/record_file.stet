@@ -2,6 +2,7 @@
 import csv
 import time { Date }
 import unicode
+import ./file_rules { Row }
 import ./records { Comparison, Lab, Measurement, Name, Outcome, Record }
 
 // The failure for a file that can't be understood. Lines are counted from 1.
@@ -21,9 +22,23 @@ table spelling(outcome: Outcome) -> (Str, Str) {
 // Returns `lab` with the file's records added. One bad row fails the whole file, because the row
 // that was skipped could be the failure, or a link in a chain.
 pub fn read(text: Str, take lab: Lab = Lab.new()) -> Lab fails BadLine {
+  // No row is lost or changed, nor is a record that the lab had, and none is made up.
+  claim if succeeds { file_rules.are_stored(file_rules.rows_of(text), result) }
+  claim if succeeds {
+    every id, record in (old lab).records { result.records.get(id) == record }
+  }
+
+  claim if succeeds {
+    every id, record in result.records {
+      (old lab).records.has(id) or file_rules.has_row_for(file_rules.rows_of(text), record)
+    }
+  }
+
+  spec table = file_rules.rows_of(text)
   var extended = lab
   {
     var rows = csv.named_reader(text, csv.guess_separator(text))
+    spec header = rows.names
     rows.rename_columns(name => unicode.trim(name).lower_ascii())
     for column in required_columns {
       if not rows.names.has(column) {
@@ -31,11 +46,29 @@ pub fn read(text: Str, take lab: Lab = Lab.new()) -> Lab fails BadLine {
       }
     }
 
+    proof csv.table_splits_at_first_record(
+      header,
+      csv.without_bom(text, true),
+      csv.guess_separator(text),
+    )
+    prove table.size > 0 and as_row(rows.names) == file_rules.columns(table[0])
+    spec var done = 1
     while rows.next() {
-      // Spreadsheets write a blank row as a row of empty cells.
-      if rows.row.all(contents => contents.is_blank()) { continue }
-      record = read_record(rows)
-      extended.add(record) catch refusal { fail bad_row(rows, refusal.message) }
+      invariant 1 <= done <= table.size and as_row(rows.names) == file_rules.columns(table[0])
+      invariant not rows.is_exact()
+      invariant csv.table_of(rows.remaining(), rows.separator_byte()) == table[done..]
+      invariant file_rules.are_stored(table[..done], extended)
+      invariant every id, record in (old lab).records { extended.records.get(id) == record }
+      invariant every id, record in extended.records {
+        (old lab).records.has(id) or file_rules.has_row_for(table, record)
+      }
+
+      prove done < table.size and as_row(rows.row) == table[done]
+      spec done += 1
+
+      spec before = extended
+      add_row(edit extended, rows)
+      proof row_is_stored(table[..done], before, extended)
     }
   } catch csv.ParseError(e) {
     fail BadLine { line: e.line, reason: "{e.kind.message()}" }
@@ -44,7 +77,41 @@ pub fn read(text: Str, take lab: Lab = Lab.new()) -> Lab fails BadLine {
   extended
 }
 
+fn add_row(edit lab: Lab, row: csv.Reader) {
+  spec names = as_row(row.names)
+  spec cells = as_row(row.row)
+  claim if succeeds { file_rules.is_stored(names, cells, lab) }
+  claim every id, record in (old lab).records { lab.records.get(id) == record }
+  claim every id, record in lab.records {
+    (old lab).records.has(id) or file_rules.describes(names, cells, record)
+  }
+
+  // Spreadsheets write a blank row as a row of empty cells.
+  if row.row.all(contents => contents.is_blank()) { return }
+  record = read_record(row)
+  lab.add(record) catch refusal { fail bad_row(row, refusal.message) }
+}
+
+proof fn row_is_stored(table: [Row], before: Lab, after: Lab) {
+  require table.size > 1, file_rules.are_stored(table[..table.size - 1], before)
+  require file_rules.is_stored(file_rules.columns(table[0]), table[table.size - 1], after)
+  require every id, record in before.records { after.records.get(id) == record }
+  claim file_rules.are_stored(table, after)
+}
+
+spec fn as_row(cells: [Text]) -> Row { cells.map(text => text.bytes) }
+
 fn read_record(row: csv.Reader) -> Record {
+  claim if succeeds {
+    file_rules.describes(as_row(row.names), as_row(row.row), result)
+  }
+
+  // A row is only refused if there's no record that it describes.
+  claim every record: Record {
+    if file_rules.describes(as_row(row.names), as_row(row.row), record) { succeeds }
+  }
+
+  proof every_date_is_read(cell(row, "date"))
   (id, instrument) = (read_name(row, "id"), read_name(row, "instrument"))
   date = Date.parse(cell(row, "date"))
     else fail bad_row(row, "the date must be a real one, written as YYYY-MM-DD")
@@ -67,6 +134,14 @@ fn read_record(row: csv.Reader) -> Record {
   }
 }
 
+proof fn every_date_is_read(text: [u8]) {
+  claim every date: Date {
+    if text == time.date_text(date) { time.parsed_date(text) == date }
+  } by {
+    time.date_text_round_trip(date, text)
+  }
+}
+
 fn read_outcome(row: csv.Reader) -> Outcome {
   (kind, word) = (cell(row, "kind").lower_ascii(), cell(row, "result").lower_ascii())
   Outcome.all.first_where(outcome => spelling(outcome) == (kind, word))
@@ -81,7 +156,11 @@ fn read_name(row: csv.Reader, column: Str) -> Name {
 }
 
 // The note is the only column that a file may lack.
-fn cell(row: csv.Reader, column: Str) -> Str { unicode.trim(row.get(column) else "") }
+fn cell(row: csv.Reader, column: Str) -> Str {
+  claim result == file_rules.cell(as_row(row.names), as_row(row.row), column)
+
+  unicode.trim(row.get(column) else "")
+}
 
 fn bad_row(row: csv.Reader, reason: Str) -> BadLine { BadLine { line: row.line, reason } }
 

@@ -1,4 +1,4 @@
-import ./samples { compared, lab_of, measured }
+import ./samples { compared, day, lab_of, measured }
 
 const header = "id,date,kind,instrument,standard,result\n"
 
@@ -25,6 +25,26 @@ test "a spreadsheet's export is read" {
   text = "\u{feff}Date;ID;Technician; Kind ;Instrument;Result;Standard\r\n"
     + ";;;;;;\r\n2026-01-05;a;Ann;Check; gauge\u{a0};FAIL;block\r\n"
   expect read(text) == lab_of([compared("a", 5, "gauge", :failed_check, "block")])
+}
+
+// The claims on `read` take the guess of the separator on trust.
+test "each separator is found, even if the notes are full of another" {
+  (separator, other) = (each(",", ";", "\t", "|"), each(",", ";", "\t", "|"))
+  note = "lot{other}".repeat(12) + "end"
+  written = if other == separator { "\"{note}\"" } else { note }
+  var text = "id,date,kind,instrument,standard,result,note\n".replace(",", separator)
+  var expected = Lab.new()
+  for number in 1..=each(1, 30) {
+    text += "m{number},2026-01-01,measurement,gauge,,,".replace(",", separator) + "{written}\n"
+    expected.add(:measurement(Measurement {
+      id: "m{number}",
+      date: day(1),
+      instrument: "gauge",
+      note,
+    }))
+  }
+
+  expect read(text) == expected
 }
 
 test "a second file adds to the first" {
@@ -60,6 +80,8 @@ test "a bad row is refused, with its line and the reason" {
 }
 
 expect read(header + "a,2026-01-01,check,gauge,block\n") fails BadLine { line: 2, .. }
+expect read(header + "a,2026-01-01,measurement,gauge,,,b\n") fails BadLine { line: 2, .. }
+expect read("id,date,kind,instrument,standard,result, Result\n") fails BadLine { line: 1, .. }
 expect read("") fails BadLine { line: 1, reason: "there's no id column" }
 
 expect read("id,date,kind,instrument,standard\n") fails BadLine {
