@@ -113,8 +113,23 @@ pub proof fn id_order_is_canonical(a: Lab, b: Lab) {
 
 // Returns the instruments and standards that records name but that have no calibration, sorted.
 pub fn Lab.uncalibrated(self) -> List<Text> {
+  claim every name: Text {
+    result.has(name)
+      == ((any _, record in @records { names(record, name) })
+        and not any _, record in @records { calibrates(record, name) })
+  }
+
   var named = Set<Text>(), calibrated = Set<Text>()
   for _, record in @records {
+    invariant every name: Text {
+      named.has(name) == any id, done in @records { not _rest.has(id) and names(done, name) }
+    }
+
+    invariant every name: Text {
+      calibrated.has(name)
+        == any id, done in @records { not _rest.has(id) and calibrates(done, name) }
+    }
+
     match record {
       :measurement(measurement) => named.add(measurement.instrument)
       :comparison(comparison) => {
@@ -126,4 +141,17 @@ pub fn Lab.uncalibrated(self) -> List<Text> {
   }
 
   named.difference(calibrated).keys().sorted()
+}
+
+spec fn names(record: Record, name: Text) -> Bool {
+  match record {
+    :measurement(measurement) => measurement.instrument == name
+    :comparison(comparison) => comparison.instrument == name or comparison.standard == name
+  }
+}
+
+spec fn calibrates(record: Record, name: Text) -> Bool {
+  record is :comparison(comparison)
+    and comparison.instrument == name
+    and comparison.outcome is not :passed_check | :failed_check
 }

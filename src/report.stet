@@ -7,6 +7,33 @@ import ./timeline { Period }
 
 // Passes the report to `print` a line at a time, since it can be far larger than the records.
 pub fn write<E>(lab: Lab, found: Impact, print: fn(Str) fails E) {
+  // Each finding is printed once, in a group whose chain is its own.
+  claim before write_finding(finding, _) { found.findings.get(write_finding.calls.size) == finding }
+  claim if succeeds { write_finding.calls.size == found.findings.size }
+  claim never uses write_finding except [write_group]
+  claim never uses write_link except [write_group]
+  claim before write_group(group, chain, _) {
+    every finding in group { found.chain(finding) == chain }
+  }
+
+  write_summary(lab, found, print)
+  groups = found.findings.chunks_by(finding => finding.link)
+  spec var done = 0
+  for at, group in groups {
+    invariant write_finding.calls.size == done and 0 <= done <= found.findings.size
+    invariant groups[at..].flat_map(rest => rest) == found.findings[done..]
+
+    prove groups[at..].flat_map(rest => rest) == group + groups[at + 1..].flat_map(rest => rest)
+    prove done + group.size <= found.findings.size
+      and group == found.findings[done..done + group.size]
+    spec done += group.size
+    write_group(group, found.chain(group[0]), print)
+  }
+
+  write_uncalibrated(lab, print)
+}
+
+fn write_summary<E>(lab: Lab, found: Impact, print: fn(Str) fails E) {
   total = lab.records.count((_, record) => record is :measurement(_))
   print("In doubt: {found.findings.size.with_commas()} of {count_of_measurements(total)}")
 
@@ -14,16 +41,34 @@ pub fn write<E>(lab: Lab, found: Impact, print: fn(Str) fails E) {
   print("")
   print(if failures.is_empty() { "No failure is on record." } else { "Failures:" })
   for failure in failures { print("  {describe_link(failure)}") }
+}
 
-  for group in found.findings.chunks_by(finding => finding.link) {
-    print("")
-    print("{group[0].measurement.instrument}, {count_of_measurements(group.size)}:")
-    for finding in group { print("  {describe_finding(finding)}") }
-    print("  Chain:")
-    for link in found.chain(group[0]) { print("    {describe_link(link)}") }
+fn write_group<E>(group: [Finding], chain: [Link], print: fn(Str) fails E) {
+  // The findings come first, and then the whole chain, in order.
+  claim before write_finding(finding, _) { group.get(write_finding.calls.size) == finding }
+  claim before write_link(link, _) {
+    write_finding.calls.size == group.size and chain.get(write_link.calls.size) == link
   }
 
-  // A misspelled name shows up here, and would otherwise break a chain unnoticed.
+  claim if succeeds {
+    write_finding.calls.size == group.size and write_link.calls.size == chain.size
+  }
+
+  print("")
+  print("{group[0].measurement.instrument}, {count_of_measurements(group.size)}:")
+  for finding in group { write_finding(finding, print) }
+  print("  Chain:")
+  for link in chain { write_link(link, print) }
+}
+
+fn write_finding<E>(finding: Finding, print: fn(Str) fails E) {
+  print("  {describe_finding(finding)}")
+}
+
+fn write_link<E>(link: Link, print: fn(Str) fails E) { print("    {describe_link(link)}") }
+
+// A misspelled name shows up here, and would otherwise break a chain unnoticed.
+fn write_uncalibrated<E>(lab: Lab, print: fn(Str) fails E) {
   uncalibrated = lab.uncalibrated()
   if not uncalibrated.is_empty() {
     print("")

@@ -1,5 +1,7 @@
+import random
+import ./model
 import ./records { Measurement, Record }
-import ./samples { compared, day, lab_of, measured }
+import ./samples { compared, comparison, day, lab_of, measured }
 
 fn report_on(entries: [Record]) -> Text {
   lab = lab_of(entries)
@@ -44,4 +46,63 @@ test "measurements that share a chain are listed together" {
       national
       scale
     """
+}
+
+// Reads a report as a person would: each measurement's id, and the ids in the chain below it.
+fn read_back(report: Str) -> List<(Text, List<Text>)> {
+  var listed = List<(Text, List<Text>)>()
+  for paragraph in report.split_text("\n\n") {
+    (above, some(below)) = paragraph.cut_text("\n  Chain:\n") else continue
+    for line in above.lines()[1..] { listed.push((id_in(line), below.lines().map(id_in))) }
+  }
+
+  listed
+}
+
+fn id_in(line: Str) -> Text { line.words().list()[1] }
+
+test "the text has each finding once, above its own chain" {
+  var rng = random.new(each(0..200))
+  entries = model.records_of(model.random_events(edit rng))
+  found = impact.find(lab_of(entries))
+  expect read_back(report_on(entries)) == found.findings.map(
+    finding => (
+      "{finding.measurement.id}",
+      found.chain(finding).map(link => "{link.comparison.id}"),
+    )
+  )
+}
+
+test "a note can't add a line to the report" (note: Text) {
+  measurement = Measurement {
+    id: "M1",
+    date: day(1),
+    instrument: "gauge",
+    note: "\n\n{note}\r\u{2028}",
+  }
+
+  report =
+    report_on([:measurement(measurement), compared("K1", 2, "gauge", :failed_check, "block")])
+  expect read_back(report) == [("M1", ["K1"])]
+  expect not report.char_list().any(c => c != '\n' and c.is_unsafe_to_print())
+}
+
+test "each way to fail or pass is worded as what it was" {
+  (outcome, wording) = each(
+    (Outcome.passed_check, "passed a check"),
+    (Outcome.failed_check, "failed a check"),
+    (Outcome.passed_calibration, "passed a calibration"),
+    (Outcome.failed_calibration, "failed a calibration"),
+    (Outcome.adjusted_calibration, "failed and was adjusted"),
+  )
+  link = Link {
+    comparison: comparison("C1", 3, "gauge", outcome, "block"),
+    cause: if outcome.is_failure { :failure } else { :undermined(0, day(9)) },
+    period: Period { instrument: "gauge", first: day(1), last: day(3) },
+    length: 1,
+  }
+
+  limit = if outcome.is_failure { "" } else { ", which doesn't limit its failure on 2026-01-09" }
+  expect describe_link(link)
+    == "2026-01-03  C1  gauge {wording} against block{limit} (in doubt from 2026-01-01 to 2026-01-03)"
 }
