@@ -51,10 +51,20 @@ pub spec fn is_listed(findings: [Finding], measurement: Measurement) -> Bool {
   any finding in findings { finding.measurement == measurement }
 }
 
+// A measurement is listed if a chain leads from it to a failure that was followed, and only then.
+pub spec fn Impact.is_exact_for(self, lab: Lab) -> Bool {
+  @is_about(lab) and every _, record in lab.records {
+    if record is :measurement(measurement) {
+      is_listed(@findings, measurement)
+        == rules.is_reached(@verdicts, @named, rules.taken(measurement))
+    }
+  }
+}
+
 // Finds every measurement that's in doubt because of any failure.
 pub fn find(lab: Lab) -> Impact {
   claim terminates
-  claim result.is_about(lab) and result.named is none
+  claim result.is_exact_for(lab) and result.named is none
 
   // A measurement is listed if it's in doubt, and only then.
   claim every _, record in lab.records {
@@ -82,6 +92,7 @@ fn find_in(entries: [Record]) -> Impact {
   proved require entries.all_distinct(record => record.id())
 
   (verdicts, links) = soundness.judge(comparisons_in(entries))
+  proof spread.links_cover_what_is_reached(links, verdicts, none)
   findings = findings_for(measurements_in(entries), links)
   Impact { named: none, verdicts, links, findings }
 }
@@ -95,17 +106,7 @@ pub fn find_for(lab: Lab, failure_id: Str) -> Impact {
   claim terminates
   claim succeeds
     == (lab.records.get(failure_id) is some(:comparison(failure)) and rules.is_failure(failure))
-  claim if succeeds { result.is_about(lab) and result.named == failure_id }
-
-  // A measurement is listed if a chain leads from it to that failure, and only then.
-  claim if succeeds {
-    every _, record in lab.records {
-      if record is :measurement(measurement) {
-        is_listed(result.findings, measurement)
-          == rules.is_reached(result.verdicts, failure_id, rules.taken(measurement))
-      }
-    }
-  }
+  claim if succeeds { result.is_exact_for(lab) and result.named == failure_id }
 
   some(:comparison(named)) = lab.records.get(failure_id) else fail NotAFailure {}
   if not named.outcome.is_failure { fail NotAFailure {} }

@@ -4,6 +4,7 @@
 import cli
 import io
 import system
+import ./file_rules
 import ./impact
 import ./record_file
 import ./records { Lab }
@@ -22,8 +23,28 @@ Options is cli.Cli { failure as "--failure ID", files as "FILE" }
 type BadInput { message: Text }
 
 fn read_lab(files: [cli.File]) -> Lab {
+  // Every file is read, and all of its rows are in the lab.
+  claim before io.read_text(path, _) {
+    files.get(io.read_text.calls.size) is some(file) and path == file.path()
+  }
+
+  claim if succeeds {
+    io.read_text.calls.size == files.size and io.read_text never failed
+  }
+
+  claim if succeeds {
+    every io.read_text(_, _) returned text {
+      file_rules.are_stored(file_rules.rows_of(text), result)
+    }
+  }
+
   var lab = Lab.new()
-  for file in files {
+  for at, file in files {
+    invariant io.read_text.calls.size == at and io.read_text never failed
+    invariant every io.read_text(_, _) returned text {
+      file_rules.are_stored(file_rules.rows_of(text), lab)
+    }
+
     text = io.read_text(file.path()) catch e { fail BadInput { message: "{e.unquoted()}" } }
     lab = record_file.read(text, lab) catch e {
       fail BadInput { message: "{file.path().display()}: line {e.line}: {e.reason}" }
@@ -34,6 +55,23 @@ fn read_lab(files: [cli.File]) -> Lab {
 }
 
 fn main() -> u8 {
+  // The report is about the files and the failure that were asked for.
+  claim before report.write(lab, found, _) {
+    any cli.read<Options>(_, _, _, _, _) returned options {
+      found.named == options.failure
+        and found.is_exact_for(lab)
+        and any read_lab(files) returned read_in {
+          files == options.files and identical(read_in, lab)
+        }
+    }
+  }
+
+  // Once the options are understood, only a whole report exits with 0 or 1, and 0 is the all-clear.
+  claim if result < 2 {
+    cli.read<Options> failed _
+      or any report.write(_, found, _) returned _ { (result == 0) == (found.findings.size == 0) }
+  }
+
   options = cli.read<Options>("caltrace") catch e { return cli.report(e) }
   lab = read_lab(options.files) catch e {
     return io.report(2, "caltrace: {system.unquoted_line(e.message)}")
