@@ -1,4 +1,6 @@
 // The library's main call: which of a lab's measurements are in doubt, and why.
+part recall
+
 import ./periods { Verdict }
 import ./records { Comparison, Lab, Measurement, Record }
 import ./rules
@@ -25,6 +27,7 @@ pub type Impact {
 
   // Where a circle allows more than one such answer, this picks out the cautious one.
   claim rules.are_justified(@verdicts) and rules.are_cautious(@verdicts)
+  claim rules.is_all_doubt_reached(@verdicts)
   claim spread.are_all_links(@links, @verdicts, @named)
   claim every finding in @findings {
     is_first_to_cover(@links, finding.link, rules.taken(finding.measurement))

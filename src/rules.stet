@@ -159,6 +159,13 @@ pub spec fn are_justified(verdicts: [Verdict]) -> Bool {
   }
 }
 
+// An instrument is in doubt exactly when a chain leads from it to some failure.
+pub spec fn is_all_doubt_reached(verdicts: [Verdict]) -> Bool {
+  every point: Point {
+    is_in_doubt(verdicts, point) == is_reached(verdicts, none, point)
+  }
+}
+
 // Whatever some justified reading distrusts, this one distrusts too. So a circle can't vouch for
 // itself, since there's a justified reading that relies on no part of it.
 pub spec fn are_cautious(verdicts: [Verdict]) -> Bool {

@@ -20,7 +20,7 @@ pub fn judge(comparisons: [Comparison]) -> (List<Verdict>, List<Link>) {
   claim terminates
   claim every verdict in result.0 { comparisons.has(verdict.comparison) }
   claim every comparison in comparisons { has_verdict(result.0, comparison) }
-  claim rules.are_consistent(result.0)
+  claim rules.are_consistent(result.0) and rules.is_all_doubt_reached(result.0)
   claim rules.are_justified(result.0) and rules.are_cautious(result.0)
   claim spread.are_all_links(result.1, result.0, none)
   claim every point: Point {
