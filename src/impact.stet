@@ -320,7 +320,6 @@ fn first_links(uses: Timeline, links: [Link]) -> List<Size?> {
 
     (start, end) = uses.span(link.period)
     taken = sweep.take_range(start, end)
-    prove every at in taken { is_first_to_cover(links, position, uses.points[at]) }
     spec before = first_link
     for done, at in taken {
       invariant every i in 0..before.size {

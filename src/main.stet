@@ -39,12 +39,7 @@ fn read_lab(files: [cli.File]) -> Lab {
   }
 
   var lab = Lab.new()
-  for at, file in files {
-    invariant io.read_text.calls.size == at and io.read_text never failed
-    invariant every io.read_text(_, _) returned text {
-      file_rules.are_stored(file_rules.rows_of(text), lab)
-    }
-
+  for file in files {
     text = io.read_text(file.path()) catch e { fail BadInput { message: "{e.unquoted()}" } }
     lab = record_file.read(text, lab) catch e {
       fail BadInput { message: "{file.path().display()}: line {e.line}: {e.reason}" }

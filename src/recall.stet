@@ -34,9 +34,7 @@ pub proof fn recall_has_all_that_the_failure_caused(recall: Impact, without: Imp
     is_sound: not is_left_out(recall, rules.reference(verdict.comparison)),
   })
 
-  prove rules.have_same_comparisons(without.verdicts, other)
   prove every verdict in without.verdicts { soundness.has_verdict(other, verdict.comparison) }
-  prove distrusts_what_is_left_out(other, recall)
   left_out_is_reached(recall, other)
   prove rules.are_justified(other)
   rules.wariness_keeps_chains(without.verdicts, other)
@@ -90,10 +88,6 @@ proof fn chain_remains(recall: Impact, other: [Verdict], point: Point, length: I
       and rules.failure_reaches(recall.verdicts, verdict, point)
   ) is some(failure) {
     run_forward_remains(recall, other, failure, point)
-    prove any verdict in other {
-      verdict.comparison == failure.comparison and rules.failure_reaches(other, verdict, point)
-    }
-
     return
   }
 
@@ -103,8 +97,6 @@ proof fn chain_remains(recall: Impact, other: [Verdict], point: Point, length: I
   ) is some(calibration) {
     prove rules.is_calibration(calibration.comparison)
       and rules.runs_forward(recall.verdicts, calibration.comparison, point)
-    prove rules.is_reached(recall.verdicts, none, rules.reference(calibration.comparison))
-    prove not calibration.is_sound
     run_forward_remains(recall, other, calibration, point)
     chain_remains(recall, other, rules.reference(calibration.comparison), length - 1)
   }

@@ -24,8 +24,6 @@ pub fn write<E>(lab: Lab, found: Impact, print: fn(Str) fails E) {
     invariant groups[at..].flat_map(rest => rest) == found.findings[done..]
 
     prove groups[at..].flat_map(rest => rest) == group + groups[at + 1..].flat_map(rest => rest)
-    prove done + group.size <= found.findings.size
-      and group == found.findings[done..done + group.size]
     spec done += group.size
     write_group(group, found.chain(group[0]), print)
   }

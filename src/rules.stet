@@ -228,10 +228,6 @@ proof fn wariness_keeps_chain(wary: [Verdict], trusting: [Verdict], point: Point
   }
 
   prove every verdict in trusting {
-    if passes_on(trusting, verdict.comparison, point) { passes_on(wary, verdict.comparison, point) }
-  }
-
-  prove every verdict in trusting {
     if is_traced(trusting, none, reference(verdict.comparison), length - 1) {
       is_traced(wary, none, reference(verdict.comparison), length - 1)
     }

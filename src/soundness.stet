@@ -31,6 +31,8 @@ pub fn judge(comparisons: [Comparison]) -> (List<Verdict>, List<Link>) {
   var verdicts = sorted.map(comparison => Verdict { comparison, is_sound: false })
   loop {
     decreases verdicts.count(verdict => not verdict.is_sound)
+
+    // No round relies on a comparison that a later round, or any justified reading, would distrust.
     invariant are_sound_ones_clear(verdicts) and rules.are_cautious(verdicts)
 
     Spread { links, is_reached } = spread.spread(verdicts, none)
@@ -43,6 +45,8 @@ pub fn judge(comparisons: [Comparison]) -> (List<Verdict>, List<Link>) {
     spec before = verdicts
     for at, edit verdict in verdicts { verdict.is_sound = not is_reached[at] }
     proof round_adds_sound_ones(before, verdicts)
+
+    // What a round accepts was cleared by earlier rounds alone, and so never by itself.
     proof round_stays_cautious(before, verdicts)
   }
 }
@@ -73,6 +77,8 @@ proof fn round_adds_sound_ones(before: [Verdict], after: [Verdict]) {
   rules.wariness_keeps_chains(before, after)
 }
 
+// A justified reading relies on all that `before` does. So any chain that it has, `before` has too,
+// and the round doesn't accept what that chain reaches.
 proof fn round_stays_cautious(before: [Verdict], after: [Verdict]) {
   require is_round(before, after), rules.are_cautious(before)
   claim rules.are_cautious(after)

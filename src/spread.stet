@@ -222,9 +222,7 @@ fn links_below(
   }
 
   var links = List<Link>()
-  for done, at in reached {
-    invariant links.size <= 2 * done
-
+  for at in reached {
     comparison = verdicts[at].comparison
     if comparison.outcome.is_calibration {
       period = bounds.inherited_period(comparison)

@@ -44,7 +44,6 @@ pub fn Sweep.take_range(edit self, start: Size, end: Size) -> List<Size> {
     }
 
     invariant count_untaken(@skip_to) == count_untaken(old @skip_to) - taken.size
-    invariant every i in at..@skip_to.size { @skip_to[i] == (old @skip_to)[i] }
 
     next = @skip_to[at]
     @skip_to[at] = max(next, end)
