@@ -111,10 +111,25 @@ pub fn find_for(lab: Lab, failure_id: Str) -> Impact {
     == (lab.records.get(failure_id) is some(:comparison(failure)) and rules.is_failure(failure))
   claim if succeeds { result.is_exact_for(lab) and result.named == failure_id }
 
+  // For `order_of_entry_is_ignored_for_one_failure`.
+  claim if succeeds { result == follow_in(lab.in_id_order(), failure_id) }
+
   some(:comparison(named)) = lab.records.get(failure_id) else fail NotAFailure {}
   if not named.outcome.is_failure { fail NotAFailure {} }
 
-  entries = lab.in_id_order()
+  follow_in(lab.in_id_order(), failure_id)
+}
+
+pub proof fn order_of_entry_is_ignored_for_one_failure(a: Lab, b: Lab, failure_id: Str) {
+  require a == b
+  claim if find_for(a, failure_id) succeeds { find_for(a, failure_id) == find_for(b, failure_id) }
+
+  records.id_order_is_canonical(a, b)
+}
+
+fn follow_in(entries: [Record], failure_id: Str) -> Impact {
+  proved require entries.all_distinct(record => record.id())
+
   (verdicts, _) = soundness.judge(comparisons_in(entries))
   links = spread.spread(verdicts, failure_id).links
   proof spread.links_cover_what_is_reached(links, verdicts, failure_id)

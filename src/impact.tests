@@ -170,9 +170,14 @@ test "one failure's findings have all that would be clear without it, and togeth
 test "the order of entry changes nothing, not even which chain is shown" {
   var rng = random.new(each(0..300))
   var entries = model.records_of(model.random_events(edit rng))
-  before = find(lab_of(entries))
+  before = lab_of(entries)
   rng.shuffle(edit entries)
-  expect find(lab_of(entries)) == before
+  after = lab_of(entries)
+  found = find(before)
+  expect find(after) == found
+  if found.links.first() is some(failure) {
+    expect find_for(after, failure.comparison.id) == find_for(before, failure.comparison.id)
+  }
 }
 
 // This knows nothing of the rules of doubt. Instruments drift in secret, a comparison passes if the
