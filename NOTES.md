@@ -22,6 +22,9 @@
 5. Each measurement on my list comes with a real chain of records that ends at a failure.
 6. I get the same answer whatever order the records were entered in.
 7. A record that can't be understood stops the run. It's never skipped or guessed at.
+8. A circle of comparisons can't vouch for itself.
+9. `--failure` lists everything that would be clear without that failure.
+10. The report has each measurement on my list once, above its own chain.
 
 ## Other rules
 - With no defensible check on record, doubt reaches back to the instrument's first use.

@@ -139,7 +139,7 @@ pub spec fn are_consistent(verdicts: [Verdict]) -> Bool {
   }
 }
 
-// Two readings of a lab have the same comparisons, and may differ on which are sound.
+// A reading of a lab is a verdict on each of its comparisons. Two may differ on which are sound.
 pub spec fn have_same_comparisons(a: [Verdict], b: [Verdict]) -> Bool {
   a.size == b.size and every at, verdict in a { verdict.comparison == b[at].comparison }
 }
