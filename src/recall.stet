@@ -97,6 +97,12 @@ proof fn chain_remains(recall: Impact, other: [Verdict], point: Point, length: I
   ) is some(calibration) {
     prove rules.is_calibration(calibration.comparison)
       and rules.runs_forward(recall.verdicts, calibration.comparison, point)
+
+    // A chain reaches its standard, so it can't have been a sound recalibration.
+    prove rules.is_reached(recall.verdicts, none, rules.reference(calibration.comparison))
+
+    // The verdicts are consistent with that doubt.
+    prove not calibration.is_sound
     run_forward_remains(recall, other, calibration, point)
     chain_remains(recall, other, rules.reference(calibration.comparison), length - 1)
   }
