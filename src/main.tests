@@ -82,6 +82,27 @@ test "an invisible character in a standard stops the run, and doesn't cut a chai
   })
 }
 
+test "a standard that's typed in two ways stops the run, and doesn't cut a chain" with scenarios {
+  with_tool(() => {
+    (one, other) = each(
+      ("R10\u{3a9}", "R10\u{2126}"),     // omega, and the ohm sign
+      ("\u{c9}talon", "E\u{301}talon"),  // an accent in one character, and in two
+      ("B1", "\u{412}1"),                // a Latin B, and a Cyrillic one
+    )
+    write_file(
+      "typed.csv",
+      header
+        + "C1,2026-01-01,calibration,{one},NPL,pass\nC2,2026-01-02,calibration,G,{one},pass\n"
+        + "M1,2026-01-05,measurement,G,,\nC3,2026-01-09,calibration,{other},NPL,adjusted\n",
+    )
+    expect run_command("typed.csv") == CommandResult {
+      exit_code: 2,
+      stderr: "caltrace: typed.csv: line 5: the names {other} and {one} look the same,"
+        + " but are typed with different characters\n",
+    }
+  })
+}
+
 test "a reader that goes away ends the tool with 141" with scenarios {
   with_tool(() => {
     process = start_command("work.csv")
