@@ -1,6 +1,7 @@
 // The records that a lab keeps, and the store that holds them.
 import time { Date }
 import unicode
+import ./look_alike { appearance }
 
 // Names an instrument or a record. Names are compared exactly, so one that has a space at either
 // end or an invisible character is refused: it would look like another, and break a chain unseen.
@@ -66,6 +67,16 @@ pub Lab is Equal
 
 pub spec fn Lab.has(self, record: Record) -> Bool {
   any _, stored in @records { stored == record }
+}
+
+pub spec fn Lab.has_name(self, name: Text) -> Bool {
+  any _, record in @records { names(record, name) }
+}
+
+// No lab has two instruments that a person would take for one.
+pub proof fn names_that_look_the_same_are_one(lab: Lab, one: Name, other: Name) {
+  require lab.has_name(one), lab.has_name(other)
+  claim if appearance(one) == appearance(other) { one == other }
 }
 
 pub fn Lab.new() -> Lab { Lab { records: Map() } }
