@@ -9,9 +9,6 @@
   After `fail`, the doubt runs on.
 - **Does a failure count if the standard that found it was in doubt?** It does here, since either
   of the two could be the one that's wrong.
-- **Should names that only look alike be one name?** They're two here: a Latin and a Cyrillic B, the
-  ohm sign and omega, or é typed as one character and as two. Like a misspelling, that cuts a chain,
-  and shows only in the report's closing list of names that have no calibration.
 
 ## Rules that must always hold
 1. No measurement that's in doubt is left off my list.
@@ -25,6 +22,7 @@
 8. A circle of comparisons can't vouch for itself.
 9. `--failure` lists everything that would be clear without that failure.
 10. The report has each measurement on my list once, above its own chain.
+11. Two names that look the same are never traced as two instruments.
 
 ## Other rules
 - With no defensible check on record, doubt reaches back to the instrument's first use.
@@ -32,6 +30,9 @@
 - Names and ids are compared exactly, including case, after trimming. One with an invisible
   character is refused: a control character, a soft hyphen, a joiner, any space but the plain one,
   or a code point that's private or unassigned.
+- Two names for instruments that look the same but are typed differently are refused: omega and the
+  ohm sign, é as one character and as two, a Latin and a Cyrillic B, a hyphen and a dash, or one
+  space and two. src/look_alike.stet has the list.
 - A record that's repeated exactly counts once. Two different records with one id are refused, and
   so is an instrument that's its own standard.
 - Columns may come in any order, and others are ignored. Headings, kinds and results may be in any

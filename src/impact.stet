@@ -85,7 +85,7 @@ pub fn find(lab: Lab) -> Impact {
 
 // The order that the records were entered in changes nothing, not even which chain is shown.
 pub proof fn order_of_entry_is_ignored(a: Lab, b: Lab) {
-  require a == b
+  require a.records == b.records
   claim find(a) == find(b)
 
   records.id_order_is_canonical(a, b)
@@ -121,7 +121,7 @@ pub fn find_for(lab: Lab, failure_id: Str) -> Impact {
 }
 
 pub proof fn order_of_entry_is_ignored_for_one_failure(a: Lab, b: Lab, failure_id: Str) {
-  require a == b
+  require a.records == b.records
   claim if find_for(a, failure_id) succeeds { find_for(a, failure_id) == find_for(b, failure_id) }
 
   records.id_order_is_canonical(a, b)

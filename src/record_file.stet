@@ -89,7 +89,7 @@ fn add_row(edit lab: Lab, row: csv.Reader) {
   // Spreadsheets write a blank row as a row of empty cells.
   if row.row.all(contents => contents.is_blank()) { return }
   record = read_record(row)
-  lab.add(record) catch refusal { fail bad_row(row, refusal.message) }
+  lab.add(record) catch refusal { fail bad_row(row, refusal.message()) }
 }
 
 proof fn row_is_stored(table: [Row], before: Lab, after: Lab) {

@@ -54,14 +54,28 @@ pub fn Record.id(self) -> Str {
 }
 
 // Why a record wasn't stored.
-pub table Refusal | message: Str {
-  id_in_use       | "a different record has the same id"
-  own_standard    | "an instrument can't be its own standard"
+pub type Refusal = id_in_use | own_standard | look_alike(name: Text, other: Text)
+
+pub fn Refusal.message(self) -> Text {
+  match self {
+    :id_in_use => "a different record has the same id"
+    :own_standard => "an instrument can't be its own standard"
+    :look_alike(name, other) =>
+      "the names {name} and {other} look the same, but are typed with different characters"
+  }
 }
 
 // A lab's records, by id. Two labs are equal if they have the same records, entered in any order.
-pub type Lab { pub readonly records: Map<Text, Record> }
+pub type Lab {
+  pub readonly records: Map<Text, Record>,
+  // The name of each instrument, by its appearance.
+  spellings: Map<Text, Text>,
+}
   claim every id, record in @records { record.id() == id }
+  claim every name: Text {
+    if @has_name(name) { @spellings.get(appearance(name)) == name }
+  }
+  claim every key, name in @spellings { @has_name(name) and key == appearance(name) }
 
 pub Lab is Equal
 
@@ -79,30 +93,63 @@ pub proof fn names_that_look_the_same_are_one(lab: Lab, one: Name, other: Name) 
   claim if appearance(one) == appearance(other) { one == other }
 }
 
-pub fn Lab.new() -> Lab { Lab { records: Map() } }
+pub fn Lab.new() -> Lab { Lab { records: Map(), spellings: Map() } }
 
 // Stores a record. One that's already there counts once, so overlapping exports can be combined.
 pub fn Lab.add(edit self, take record: Record) {
   claim fails
     == (is_own_standard(old record)
-      or any id, stored in old @records { id == (old record).id() and stored != old record })
+      or any id, stored in old @records { id == (old record).id() and stored != old record }
+      or has_look_alike(old self, old record))
   claim if fails { identical(self, old self) }
   claim if succeeds { @records.get((old record).id()) == old record }
   claim every other: Text {
     other == (old record).id() or @records.get(other) == (old @records).get(other)
   }
 
-  if record is :comparison(comparison) and comparison.instrument == comparison.standard {
+  if record is :comparison(comparison)
+      and appearance(comparison.instrument) == appearance(comparison.standard) {
     fail Refusal.own_standard
   }
 
   id = copy record.id()
   if @records.get(id) is some(stored) and stored != record { fail Refusal.id_in_use }
+
+  match record {
+    :measurement(Measurement { instrument, .. }) => {
+      @check_spelling(instrument)
+      @spellings[appearance(instrument)] = instrument
+    }
+    :comparison(Comparison { instrument, standard, .. }) => {
+      @check_spelling(instrument)
+      @check_spelling(standard)
+      @spellings[appearance(instrument)] = instrument
+      @spellings[appearance(standard)] = standard
+    }
+  }
+
   @records[id] = record
 }
 
+// Two spellings would be traced as two instruments, and cut a chain where nobody could see it.
+fn Lab.check_spelling(self, name: Name) {
+  if @spellings.get(appearance(name)) is some(other) and other != name {
+    fail Refusal.look_alike(name, other)
+  }
+}
+
+spec fn has_look_alike(lab: Lab, record: Record) -> Bool {
+  any name: Text, other: Text {
+    names(record, name)
+      and lab.has_name(other)
+      and name != other
+      and appearance(name) == appearance(other)
+  }
+}
+
 spec fn is_own_standard(record: Record) -> Bool {
-  record is :comparison(comparison) and comparison.standard == comparison.instrument
+  record is :comparison(comparison)
+    and appearance(comparison.standard) == appearance(comparison.instrument)
 }
 
 // Returns the records in the order of their ids, which hides the order that they were entered in.
@@ -115,7 +162,7 @@ pub fn Lab.in_id_order(self) -> List<Record> {
 
 // Labs with the same records list them in the same order.
 pub proof fn id_order_is_canonical(a: Lab, b: Lab) {
-  require a == b
+  require a.records == b.records
   claim a.in_id_order() == b.in_id_order()
 
   permutation_of_equal_maps(a.records, b.records)

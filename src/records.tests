@@ -20,6 +20,24 @@ test "a refused record changes nothing" {
   expect lab.in_id_order() == [record]
 }
 
+test "a second way to type a name is refused, wherever the two are used, and changes nothing" {
+  (one, other) = each(("B1", "\u{412}1"), ("\u{412}1", "B1"))
+  first = each(
+    measured("a", 1, one),
+    compared("a", 1, one, :passed_check, "block"),
+    compared("a", 1, "gauge", :passed_check, one),
+  )
+  second = each(
+    measured("b", 1, other),
+    compared("b", 1, other, :passed_check, "scale"),
+    compared("b", 1, "scale", :passed_check, other),
+  )
+  var lab = lab_of([first])
+  expect lab.add(second) fails :look_alike(other, one)
+  expect lab == lab_of([first])
+  expect lab.add(compared("c", 1, "R\u{3a9}", :passed_check, "R\u{2126}")) fails :own_standard
+}
+
 test "a misspelled name is listed as uncalibrated, wherever it's used" {
   lab = lab_of([
     compared("a", 1, "gauge", :passed_calibration, "national"),
