@@ -48,6 +48,36 @@ test "measurements that share a chain are listed together" {
     """
 }
 
+// The names that the report asks its reader to look over.
+fn closing_names(report: Str) -> List<Text> {
+  report.split_text("\n\n")[2..]
+    .filter(paragraph => not paragraph.contains("\n  Chain:\n"))
+    .flat_map(paragraph => paragraph.lines()[1..].map(line => copy line.trim()))
+}
+
+test "a misspelled name in a calibration is pointed out" {
+  report = report_on([
+    compared("C1", 1, "gauge", :passed_calibration, "national"),
+    compared("C2", 3, "guage", :passed_calibration, "block"),
+    measured("M1", 4, "gauge"),
+    compared("C3", 6, "block", :adjusted_calibration, "national"),
+  ])
+  expect report.starts_with("In doubt: 0 of 1")
+  expect closing_names(report) == ["national", "guage"]
+}
+
+test "a name that changes its case partway through the records is pointed out" {
+  report = report_on([
+    compared("C1", 1, "Block", :passed_calibration, "national"),
+    compared("C2", 3, "gauge", :passed_calibration, "Block"),
+    measured("M1", 4, "gauge"),
+    compared("C3", 6, "BLOCK", :adjusted_calibration, "national"),
+    measured("M2", 7, "BLOCK"),
+  ])
+  expect report.starts_with("In doubt: 0 of 2")
+  expect closing_names(report) == ["national", "BLOCK", "Block"]
+}
+
 // Reads a report as a person would: each measurement's id, and the ids in the chain below it.
 fn read_back(report: Str) -> List<(Text, List<Text>)> {
   var listed = List<(Text, List<Text>)>()
