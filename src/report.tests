@@ -1,6 +1,6 @@
 import random
 import ./model
-import ./records { Measurement, Record }
+import ./records { Measurement, Name, Record }
 import ./samples { compared, comparison, day, lab_of, measured }
 
 fn report_on(entries: [Record]) -> Text {
@@ -76,6 +76,41 @@ test "a name that changes its case partway through the records is pointed out" {
   ])
   expect report.starts_with("In doubt: 0 of 2")
   expect closing_names(report) == ["national", "BLOCK", "Block"]
+}
+
+// Returns the record with `from` changed to `to`, wherever it names that instrument.
+fn respelled(take record: Record, from: Str, to: Name) -> Record {
+  match edit record {
+    :measurement(measurement) => if measurement.instrument == from { measurement.instrument = to }
+    :comparison(comparison) => {
+      if comparison.instrument == from { comparison.instrument = to }
+      if comparison.standard == from { comparison.standard = to }
+    }
+  }
+
+  record
+}
+
+test "a name that's misspelled in any one record is pointed out" {
+  var rng = random.new(each(0..30))
+  entries = model.records_of(model.random_events(edit rng))
+  for at, record in entries {
+    for name in model.instruments {
+      var slipped = copy entries
+      slipped[at] = respelled(record, name, "slip")
+      expect closing_names(report_on(slipped)).has("slip") == (slipped != entries)
+    }
+  }
+}
+
+test "a name that's in another case in any share of its records is pointed out" {
+  var rng = random.new(each(0..200))
+  entries = model.records_of(model.random_events(edit rng))
+  mixed =
+    entries.map(record => if rng.below(2) == 0 { record } else { respelled(record, "a", "A") })
+  if mixed != entries and mixed != entries.map(record => respelled(record, "a", "A")) {
+    expect Set.of(closing_names(report_on(mixed))).has_all(Set.of(["a", "A"]))
+  }
 }
 
 // Reads a report as a person would: each measurement's id, and the ids in the chain below it.
