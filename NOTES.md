@@ -9,6 +9,10 @@
   After `fail`, the doubt runs on.
 - **Does a failure count if the standard that found it was in doubt?** It does here, since either
   of the two could be the one that's wrong.
+- **Should a suspect name stop the run?** It doesn't. A misspelling cuts a chain and can leave the
+  exit code at 0, and only the lists at the report's end show it. Even they miss a second name that
+  has both a calibration and a use of its own, such as GB-1 and GB1, unless the two differ only in
+  case. A register of the lab's instruments would catch every such slip.
 
 ## Rules that must always hold
 1. No measurement that's in doubt is left off my list.

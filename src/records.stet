@@ -201,6 +201,55 @@ pub fn Lab.uncalibrated(self) -> List<Text> {
   named.difference(calibrated).keys().sorted()
 }
 
+// Returns the instruments that were calibrated, but that took no measurement and were no
+// comparison's standard, sorted.
+pub fn Lab.unused(self) -> List<Text> {
+  claim every name: Text {
+    result.has(name)
+      == ((any _, record in @records { calibrates(record, name) })
+        and not any _, record in @records { relies_on(record, name) })
+  }
+
+  var calibrated = Set<Text>(), used = Set<Text>()
+  for _, record in @records {
+    invariant every name: Text {
+      calibrated.has(name)
+        == any id, done in @records { not _rest.has(id) and calibrates(done, name) }
+    }
+
+    invariant every name: Text {
+      used.has(name) == any id, done in @records { not _rest.has(id) and relies_on(done, name) }
+    }
+
+    match record {
+      :measurement(measurement) => used.add(measurement.instrument)
+      :comparison(comparison) => {
+        used.add(comparison.standard)
+        if comparison.outcome.is_calibration { calibrated.add(comparison.instrument) }
+      }
+    }
+  }
+
+  calibrated.difference(used).keys().sorted()
+}
+
+// Returns the names that differ from another only in case, with each next to its twins.
+pub fn Lab.differing_in_case(self) -> List<Text> {
+  @spellings.values()
+    .sorted()
+    .group_by(name => unicode.name_key(appearance(name)))
+    .values()
+    .filter(twins => twins.size > 1)
+    .flat_map(twins => twins)
+}
+
+spec fn relies_on(record: Record, name: Text) -> Bool {
+  match record {
+    :measurement(measurement) => measurement.instrument == name
+    :comparison(comparison) => comparison.standard == name
+  }
+}
+
 spec fn names(record: Record, name: Text) -> Bool {
   match record {
     :measurement(measurement) => measurement.instrument == name

@@ -38,7 +38,7 @@ test "a second way to type a name is refused, wherever the two are used, and cha
   expect lab.add(compared("c", 1, "R\u{3a9}", :passed_check, "R\u{2126}")) fails :own_standard
 }
 
-test "a misspelled name is listed as uncalibrated, wherever it's used" {
+test "a name that's misspelled outside a calibration is listed as uncalibrated" {
   lab = lab_of([
     compared("a", 1, "gauge", :passed_calibration, "national"),
     compared("b", 2, "guage", :failed_check, "national"),
@@ -46,6 +46,13 @@ test "a misspelled name is listed as uncalibrated, wherever it's used" {
     measured("d", 3, "gauge"),
   ])
   expect lab.uncalibrated() == ["Gauge", "guage", "national"]
+}
+
+test "names that differ only in case are listed together, whatever the order of entry" {
+  entries =
+    ["b", "\u{e9}", "C", "B", "a", "E\u{301}", "A", "e"].map(name => measured(name, 1, name))
+  expect lab_of(each(entries, entries.reversed())).differing_in_case()
+    == ["A", "a", "B", "b", "E\u{301}", "\u{e9}"]
 }
 
 expect is_name(each("G", "Gauge block 7", "Meßuhr", "10 kΩ ±5 µm", "量块", "मापक"))

@@ -28,7 +28,7 @@ pub fn write<E>(lab: Lab, found: Impact, print: fn(Str) fails E) {
     write_group(group, found.chain(group[0]), print)
   }
 
-  write_uncalibrated(lab, print)
+  write_loose_ends(lab, print)
 }
 
 fn write_summary<E>(lab: Lab, found: Impact, print: fn(Str) fails E) {
@@ -65,14 +65,30 @@ fn write_finding<E>(finding: Finding, print: fn(Str) fails E) {
 
 fn write_link<E>(link: Link, print: fn(Str) fails E) { print("    {describe_link(link)}") }
 
-// A misspelled name shows up here, and would otherwise break a chain unnoticed.
-fn write_uncalibrated<E>(lab: Lab, print: fn(Str) fails E) {
-  uncalibrated = lab.uncalibrated()
-  if not uncalibrated.is_empty() {
-    print("")
-    print("No calibration is on record for these, so nothing is traced above them:")
-    for name in uncalibrated { print("  {name}") }
-  }
+// A misspelled name shows up in these lists, and would otherwise break a chain unnoticed.
+fn write_loose_ends<E>(lab: Lab, print: fn(Str) fails E) {
+  write_names(
+    "No calibration is on record for these, so nothing is traced above them:",
+    lab.uncalibrated(),
+    print,
+  )
+  write_names(
+    "These were calibrated but never used, so nothing is traced below them:",
+    lab.unused(),
+    print,
+  )
+  write_names(
+    "These differ only in case, and are traced as different instruments:",
+    lab.differing_in_case(),
+    print,
+  )
+}
+
+fn write_names<E>(heading: Str, names: [Text], print: fn(Str) fails E) {
+  if names.is_empty() { return }
+  print("")
+  print(heading)
+  for name in names { print("  {name}") }
 }
 
 fn count_of_measurements(count: Int) -> Text { count.with_noun("measurement", "measurements") }
