@@ -79,6 +79,17 @@ test "a bad row is refused, with its line and the reason" {
   expect read("{header}a,2026-01-01,measurement,gauge,,\n{row}\n") fails BadLine { line: 3, reason }
 }
 
+test "two ditto marks don't hide the rows between them" {
+  text = """
+    id,date,kind,instrument,standard,result,note
+    M1,2026-01-04,measurement,gauge,,,lot 7
+    M2,2026-01-05,measurement,gauge,,,"
+    K1,2026-01-09,check,gauge,block,fail,
+    M3,2026-01-10,measurement,gauge,,,"
+    """
+  expect read(text) fails BadLine { line: 3, reason: "a quote runs on into the rows below it" }
+}
+
 expect read(header + "a,2026-01-01,check,gauge,block\n") fails BadLine { line: 2, .. }
 expect read(header + "a,2026-01-01,measurement,gauge,,,b\n") fails BadLine { line: 2, .. }
 expect read("id,date,kind,instrument,standard,result, Result\n") fails BadLine { line: 1, .. }
