@@ -1,6 +1,10 @@
+import random
+import ./model
 import ./samples { compared, day, lab_of, measured }
 
 const header = "id,date,kind,instrument,standard,result\n"
+const separators: List<Text> = [",", ";", "\t", "|"]
+const line_ends: List<Text> = ["\n", "\r\n"]
 
 test "each kind of row is read" {
   rows = """
@@ -88,6 +92,28 @@ test "two ditto marks don't hide the rows between them" {
     M3,2026-01-10,measurement,gauge,,,"
     """
   expect read(text) fails BadLine { line: 3, reason: "a quote runs on into the rows below it" }
+}
+
+// The lines are counted here as a person would count them, and not by the csv package.
+test "wherever two stray quotes fall, a file is refused or has a record for each line" {
+  var rng = random.new(each(0..2000))
+  separator = model.pick(edit rng, separators)
+  var order = List.filled_by(8, at => at)
+  rng.shuffle(edit order)
+  var lines = [
+    "id,date,kind,instrument,standard,result,note,by",
+    "a,2026-01-01,Check,gauge,block,fail,worn,Ann",
+    "b, 2026-01-02 , measurement ,gauge,,,,",
+    "c,2026-01-03,calibration,gauge,block,pass,,Bo",
+  ].map(line => order.map(at => copy line.split(',').list()[at]))
+
+  (top, column) = (rng.below(3), rng.below(8))
+  bottom = top + 1 + rng.below(3 - top)
+  lines[top][column] = "\"" + lines[top][column]
+  lines[bottom][if rng.below(4) == 0 { rng.below(8) } else { column }] += "\""
+  text = lines.map(cells => cells.join(separator)).join(model.pick(edit rng, line_ends))
+  lab = read(text) catch _ { return }
+  expect lab.records.size == 3
 }
 
 expect read(header + "a,2026-01-01,check,gauge,block\n") fails BadLine { line: 2, .. }
