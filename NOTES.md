@@ -41,6 +41,9 @@
   so is an instrument that's its own standard.
 - Columns may come in any order, and others are ignored. Headings, kinds and results may be in any
   case. Cells may be separated by commas, semicolons, tabs or bars. Blank rows are skipped.
+- A cell of several lines that reads as a record, with a date, a kind and a row's separators, is
+  refused, since a stray quote has probably swallowed rows. To quote a row in a note, keep the note
+  on one line. `record_file.write` writes such a note, but it can't be read back.
 - No date is compared with today's, so a record that's dated in the future counts like any other.
 - A measurement that several chains reach is shown with one of the shortest.
 - `--failure` also lists the measurements that another instrument's failure reaches because this one

@@ -37,7 +37,9 @@ pub fn read(text: Str, take lab: Lab = Lab.new()) -> Lab fails BadLine {
   spec table = file_rules.rows_of(text)
   var extended = lab
   {
-    var rows = csv.named_reader(text, csv.guess_separator(text))
+    separator = csv.guess_separator(text)
+    var rows = csv.named_reader(text, separator)
+    check_quotes(rows.names, rows.line, separator)
     spec header = rows.names
     rows.rename_columns(name => unicode.trim(name).lower_ascii())
     for column in required_columns {
@@ -66,6 +68,7 @@ pub fn read(text: Str, take lab: Lab = Lab.new()) -> Lab fails BadLine {
       prove done < table.size and as_row(rows.row) == table[done]
       spec done += 1
 
+      check_quotes(rows.row, rows.line, separator)
       spec before = extended
       add_row(edit extended, rows)
       proof row_is_stored(table[..done], before, extended)
@@ -75,6 +78,24 @@ pub fn read(text: Str, take lab: Lab = Lab.new()) -> Lab fails BadLine {
   }
 
   extended
+}
+
+// A stray quote, such as a ditto mark, opens a cell that runs on to the next one. That's valid CSV,
+// but the rows in between would be lost.
+fn check_quotes(cells: [Text], line: Int, separator: csv.Separator) {
+  if cells.any(contents => holds_a_row(contents, separator)) {
+    fail BadLine { line, reason: "a quote runs on into the rows below it" }
+  }
+}
+
+// A note may have several lines, so long as they don't read as a record.
+fn holds_a_row(contents: Str, separator: csv.Separator) -> Bool {
+  if not contents.has('\n') { return false }
+  if contents.bytes.count(byte => byte == separator) < required_columns.size - 1 { return false }
+  cells = contents.lines()
+    .flat_map(line => line.split(separator).map(part => unicode.trim(part).lower_ascii()))
+  cells.any(part => Date.parse(part) is not none)
+    and cells.any(part => part is "calibration" | "check" | "measurement")
 }
 
 fn add_row(edit lab: Lab, row: csv.Reader) {

@@ -94,8 +94,18 @@ test "two ditto marks don't hide the rows between them" {
   expect read(text) fails BadLine { line: 3, reason: "a quote runs on into the rows below it" }
 }
 
-// The lines are counted here as a person would count them, and not by the csv package.
-test "wherever two stray quotes fall, a file is refused or has a record for each line" {
+test "a note may have several lines, with dates, kinds and commas in them" {
+  note = each(
+    "check\n2026-01-02",
+    "sent for repair,\n2026-01-02,\nAnn, Bo, Cy, Di, Ed",
+    "check\n1,2,3,4,5,6,7",
+    "was K1,2026-01-09,check,gauge,block,fail,",
+  )
+  lab = lab_of([:measurement(Measurement { id: "a", date: day(1), instrument: "gauge", note })])
+  expect read(write(lab)) == lab
+}
+
+test "wherever two stray quotes join two rows, the file is refused" {
   var rng = random.new(each(0..2000))
   separator = model.pick(edit rng, separators)
   var order = List.filled_by(8, at => at)
@@ -112,8 +122,7 @@ test "wherever two stray quotes fall, a file is refused or has a record for each
   lines[top][column] = "\"" + lines[top][column]
   lines[bottom][if rng.below(4) == 0 { rng.below(8) } else { column }] += "\""
   text = lines.map(cells => cells.join(separator)).join(model.pick(edit rng, line_ends))
-  lab = read(text) catch _ { return }
-  expect lab.records.size == 3
+  expect read(text) fails BadLine { .. }
 }
 
 expect read(header + "a,2026-01-01,check,gauge,block\n") fails BadLine { line: 2, .. }
