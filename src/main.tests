@@ -52,6 +52,15 @@ test "--failure follows one failure, through a check that it undermines" with sc
   })
 }
 
+test "--failure twice is refused, and doesn't drop the first failure" with scenarios {
+  with_tool(() => {
+    write_file("more.csv", header + "K2,2026-01-03,check,scale,national,fail\n")
+    run = run_command("--failure K1 --failure K2 work.csv checks.csv more.csv")
+    expect run.exit_code == 2 and run.stdout == ""
+    expect run.stderr.contains("--failure was given twice")
+  })
+}
+
 test "bad input exits with 2, and prints no partial report" with scenarios {
   with_tool(() => {
     write_file("clash.csv", header + "\nM1,2026-01-09,measurement,gauge,,\n")
