@@ -67,7 +67,7 @@ fn main() -> u8 {
       or any report.write(_, found, _) returned _ { (result == 0) == (found.findings.size == 0) }
   }
 
-  options = cli.read<Options>("caltrace") catch e { return cli.report(e) }
+  options = cli.read<Options>("caltrace", reject_repeats: true) catch e { return cli.report(e) }
   lab = read_lab(options.files) catch e {
     return io.report(2, "caltrace: {system.unquoted_line(e.message)}")
   }
