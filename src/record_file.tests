@@ -51,6 +51,26 @@ test "each separator is found, even if the notes are full of another" {
   expect read(text) == expected
 }
 
+test "a table that's pasted into a note doesn't change the separator" {
+  note = "readings:\n1\t10.01\n2\t10.02\n3\t10.03\n4\t10.02"
+  lab = lab_of([:measurement(Measurement { id: "a", date: day(1), instrument: "gauge", note })])
+  expect read(write(lab)) == lab
+}
+
+test "a blank row is skipped, wherever it is and however wide" {
+  (row, blank) = ("a,2026-01-01,measurement,gauge,,\n", each("  \n", ",,\n", ",,,,,\n"))
+  expect read(each(header + row + blank, blank + header + row))
+    == lab_of([measured("a", 1, "gauge")])
+}
+
+test "other columns are ignored, even if two have one heading" {
+  expect read(
+    "id,by,date,kind,instrument,standard,result,by\na,Ann,2026-01-01,measurement,gauge,,,Bo"
+  ) == lab_of([measured("a", 1, "gauge")])
+}
+
+expect read("\n\nid,date\n") fails BadLine { line: 3, reason: "there's no kind column" }
+
 test "a second file adds to the first" {
   first = read(header + "a,2026-01-01,measurement,gauge,,")
   expect read(header + "b,2026-01-02,measurement,gauge,,", first)
