@@ -71,6 +71,49 @@ test "other columns are ignored, even if two have one heading" {
 
 expect read("\n\nid,date\n") fails BadLine { line: 3, reason: "there's no kind column" }
 
+// Cells that are full of what could be taken for a separator, on one line or on many.
+fn random_text(edit rng: random.Rng) -> Text {
+  line = "x{model.pick(edit rng, separators)}".repeat(rng.below(12)) + "x"
+  List.filled(1 + rng.below(8), line).join("\n")
+}
+
+test "a good file is read, however it's laid out" {
+  var rng = random.new(each(0..1000))
+  var lab = Lab.new()
+  for number in 0..rng.below(4) {
+    (id, note) = ("r{number}", random_text(edit rng))
+    lab.add(
+      if rng.below(2) == 0 {
+        :measurement(Measurement { id, date: day(1), instrument: "gauge", note })
+      } else {
+        outcome = model.pick(edit rng, Outcome.all)
+        :comparison(Comparison { ..samples.comparison(id, 1, "gauge", outcome, "block"), note })
+      }
+    )
+  }
+
+  var rows = csv.rows(write(lab), ',')
+  for _ in 0..rng.below(4) {
+    heading = model.pick(edit rng, ["", "by", "By", random_text(edit rng)])
+    for at, edit row in rows {
+      row.push(if at == 0 { heading } else { random_text(edit rng) })
+    }
+  }
+
+  var order = List.filled_by(rows[0].size, at => at)
+  rng.shuffle(edit order)
+  rows = rows.map(row => order.map(at => row[at]))
+  for _ in 0..rng.below(3) {
+    blank: List<Text> = List.filled(1 + rng.below(12), " ".repeat(rng.below(2)))
+    rows.insert(rng.below(rows.size + 1), blank)
+  }
+
+  separator = csv.Separator.of(model.pick(edit rng, separators)[0]) else panic("it's ASCII")
+  var file = csv.Writer.for_programs(separator, if rng.below(2) == 0 { :lf } else { :crlf })
+  for row in rows { file.write_row(row) }
+  expect read("\u{feff}".repeat(rng.below(2)) + file.take_text()) == lab
+}
+
 test "a second file adds to the first" {
   first = read(header + "a,2026-01-01,measurement,gauge,,")
   expect read(header + "b,2026-01-02,measurement,gauge,,", first)
