@@ -40,7 +40,8 @@
 - A record that's repeated exactly counts once. Two different records with one id are refused, and
   so is an instrument that's its own standard.
 - Columns may come in any order, and others are ignored. Headings, kinds and results may be in any
-  case. Cells may be separated by commas, semicolons, tabs or bars. Blank rows are skipped.
+  case. Cells may be separated by commas, semicolons, tabs or bars, and the header decides which.
+  Blank rows are skipped, even above the header. A column that's read can't be there twice.
 - A cell of several lines that reads as a record, with a date, a kind and a row's separators, is
   refused, since a stray quote has probably swallowed rows. To quote a row in a note, keep the note
   on one line. `record_file.write` writes such a note, but it can't be read back.

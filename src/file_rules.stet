@@ -3,14 +3,22 @@
 import csv
 import time
 import unicode
+import ./header_row
 import ./records { Lab, Outcome, Record }
 
 pub type Row = List<List<u8>>
 
 // The header comes first.
 pub spec fn rows_of(text: Str) -> List<Row> {
-  csv.table_of(csv.without_bom(text, true), csv.guess_separator(text))
+  from_header(csv.table_of(csv.without_bom(text, true), header_row.separator_of(text)))
 }
+
+// Only blank rows are above the header.
+pub spec fn from_header(rows: [Row]) -> List<Row> {
+  if rows.size > 0 and is_blank(rows[0]) { from_header(rows[1..]) } else { rows }
+}
+
+pub spec fn as_row(cells: [Text]) -> Row { cells.map(text => text.bytes) }
 
 // Each row that isn't blank is in the lab.
 pub spec fn are_stored(rows: [Row], lab: Lab) -> Bool {
@@ -18,7 +26,8 @@ pub spec fn are_stored(rows: [Row], lab: Lab) -> Bool {
 }
 
 pub spec fn is_stored(names: Row, row: Row, lab: Lab) -> Bool {
-  is_blank(row) or any _, record in lab.records { describes(names, row, record) }
+  is_blank(row)
+    or (row.size == names.size and any _, record in lab.records { describes(names, row, record) })
 }
 
 pub spec fn has_row_for(rows: [Row], record: Record) -> Bool {
@@ -65,7 +74,9 @@ pub spec fn spells(kind: [u8], word: [u8], outcome: Outcome) -> Bool {
 }
 
 // Headings may be in any case.
-pub spec fn columns(header: Row) -> Row { header.map(heading => trimmed(heading).lower_ascii()) }
+pub spec fn columns(headings: Row) -> Row {
+  headings.map(heading => trimmed(heading).lower_ascii())
+}
 
 // What a row has in a column. It's empty if there's no such column.
 pub spec fn cell(names: Row, row: Row, column: [u8]) -> [u8] {

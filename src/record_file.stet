@@ -2,13 +2,15 @@
 import csv
 import time { Date }
 import unicode
-import ./file_rules { Row }
+import ./file_rules { Row, as_row }
+import ./header_row { required_columns }
 import ./records { Comparison, Lab, Measurement, Name, Outcome, Record }
 
 // The failure for a file that can't be understood. Lines are counted from 1.
 pub data BadLine { line: Int, reason: Text }
 
-const required_columns: List<Text> = ["id", "date", "kind", "instrument", "standard", "result"]
+// A row of a file, with the names of its columns.
+data NamedRow { names: [Text], cells: [Text], line: Int }
 
 // How an outcome is written in the `kind` and `result` columns.
 table spelling(outcome: Outcome) -> (Str, Str) {
@@ -37,26 +39,16 @@ pub fn read(text: Str, take lab: Lab = Lab.new()) -> Lab fails BadLine {
   spec table = file_rules.rows_of(text)
   var extended = lab
   {
-    separator = csv.guess_separator(text)
-    var rows = csv.named_reader(text, separator)
-    check_quotes(rows.names, rows.line, separator)
-    spec header = rows.names
-    rows.rename_columns(name => unicode.trim(name).lower_ascii())
-    for column in required_columns {
-      if not rows.names.has(column) {
-        fail BadLine { line: 1, reason: "there's no {column} column" }
-      }
-    }
+    separator = header_row.separator_of(text)
+    var rows = csv.reader(text, separator)
+    if not header_row.find(edit rows) { fail BadLine { line: 1, reason: "there's no id column" } }
+    check_quotes(rows.row, rows.line, separator)
+    names = header_row.columns(rows.row)
+    check_columns(names, rows.line)
 
-    proof csv.table_splits_at_first_record(
-      header,
-      csv.without_bom(text, true),
-      csv.guess_separator(text),
-    )
-    prove table.size > 0 and as_row(rows.names) == file_rules.columns(table[0])
     spec var done = 1
     while rows.next() {
-      invariant 1 <= done <= table.size and as_row(rows.names) == file_rules.columns(table[0])
+      invariant 1 <= done <= table.size and as_row(names) == file_rules.columns(table[0])
       invariant not rows.is_exact()
       invariant csv.table_of(rows.remaining(), rows.separator_byte()) == table[done..]
       invariant file_rules.are_stored(table[..done], extended)
@@ -70,7 +62,7 @@ pub fn read(text: Str, take lab: Lab = Lab.new()) -> Lab fails BadLine {
 
       check_quotes(rows.row, rows.line, separator)
       spec before = extended
-      add_row(edit extended, rows)
+      add_row(edit extended, NamedRow { names, cells: rows.row, line: rows.line })
       proof row_is_stored(table[..done], before, extended)
     }
   } catch csv.ParseError(e) {
@@ -78,6 +70,19 @@ pub fn read(text: Str, take lab: Lab = Lab.new()) -> Lab fails BadLine {
   }
 
   extended
+}
+
+// A column that's read has to be there just once. The others may have any headings.
+fn check_columns(names: [Text], line: Int) {
+  for column in required_columns {
+    if not names.has(column) { fail BadLine { line, reason: "there's no {column} column" } }
+  }
+
+  for column in required_columns + ["note"] {
+    if names.count(name => name == column) > 1 {
+      fail BadLine { line, reason: "there's more than one {column} column" }
+    }
+  }
 }
 
 // A stray quote, such as a ditto mark, opens a cell that runs on to the next one. That's valid CSV,
@@ -98,17 +103,20 @@ fn holds_a_row(contents: Str, separator: csv.Separator) -> Bool {
     and cells.any(part => part is "calibration" | "check" | "measurement")
 }
 
-fn add_row(edit lab: Lab, row: csv.Reader) {
+fn add_row(edit lab: Lab, row: NamedRow) {
   spec names = as_row(row.names)
-  spec cells = as_row(row.row)
+  spec cells = as_row(row.cells)
   claim if succeeds { file_rules.is_stored(names, cells, lab) }
   claim every id, record in (old lab).records { lab.records.get(id) == record }
   claim every id, record in lab.records {
     (old lab).records.has(id) or file_rules.describes(names, cells, record)
   }
 
-  // Spreadsheets write a blank row as a row of empty cells.
-  if row.row.all(contents => contents.is_blank()) { return }
+  if header_row.is_blank(row.cells) { return }
+  if row.cells.size != row.names.size {
+    fail bad_row(row, "a row has a different number of cells than the header")
+  }
+
   record = read_record(row)
   lab.add(record) catch refusal { fail bad_row(row, refusal.message()) }
 }
@@ -120,16 +128,14 @@ proof fn row_is_stored(table: [Row], before: Lab, after: Lab) {
   claim file_rules.are_stored(table, after)
 }
 
-spec fn as_row(cells: [Text]) -> Row { cells.map(text => text.bytes) }
-
-fn read_record(row: csv.Reader) -> Record {
+fn read_record(row: NamedRow) -> Record {
   claim if succeeds {
-    file_rules.describes(as_row(row.names), as_row(row.row), result)
+    file_rules.describes(as_row(row.names), as_row(row.cells), result)
   }
 
   // A row is only refused if there's no record that it describes.
   claim every record: Record {
-    if file_rules.describes(as_row(row.names), as_row(row.row), record) { succeeds }
+    if file_rules.describes(as_row(row.names), as_row(row.cells), record) { succeeds }
   }
 
   proof every_date_is_read(cell(row, "date"))
@@ -163,13 +169,13 @@ proof fn every_date_is_read(text: [u8]) {
   }
 }
 
-fn read_outcome(row: csv.Reader) -> Outcome {
+fn read_outcome(row: NamedRow) -> Outcome {
   (kind, word) = (cell(row, "kind").lower_ascii(), cell(row, "result").lower_ascii())
   Outcome.all.first_where(outcome => spelling(outcome) == (kind, word))
     else fail bad_row(row, "the result must be pass or fail, or adjusted for a calibration")
 }
 
-fn read_name(row: csv.Reader, column: Str) -> Name {
+fn read_name(row: NamedRow, column: Str) -> Name {
   text = cell(row, column)
   if text.is_empty() { fail bad_row(row, "the {column} is missing") }
   if not records.is_name(text) { fail bad_row(row, "the {column} has an invisible character") }
@@ -177,13 +183,14 @@ fn read_name(row: csv.Reader, column: Str) -> Name {
 }
 
 // The note is the only column that a file may lack.
-fn cell(row: csv.Reader, column: Str) -> Str {
-  claim result == file_rules.cell(as_row(row.names), as_row(row.row), column)
+fn cell(row: NamedRow, column: Str) -> Str {
+  claim result == file_rules.cell(as_row(row.names), as_row(row.cells), column)
 
-  unicode.trim(row.get(column) else "")
+  at = row.names.find_where(name => name == column) else return ""
+  unicode.trim(row.cells.get(at) else "")
 }
 
-fn bad_row(row: csv.Reader, reason: Str) -> BadLine { BadLine { line: row.line, reason } }
+fn bad_row(row: NamedRow, reason: Str) -> BadLine { BadLine { line: row.line, reason } }
 
 // Returns a file that has all of the lab's records, in the order of their ids.
 pub fn write(lab: Lab) -> Text {

@@ -31,7 +31,7 @@ test "a spreadsheet's export is read" {
   expect read(text) == lab_of([compared("a", 5, "gauge", :failed_check, "block")])
 }
 
-// The claims on `read` take the guess of the separator on trust.
+// The claims on `read` take the choice of the separator on trust.
 test "each separator is found, even if the notes are full of another" {
   (separator, other) = (each(",", ";", "\t", "|"), each(",", ";", "\t", "|"))
   note = "lot{other}".repeat(12) + "end"
@@ -191,6 +191,7 @@ test "wherever two stray quotes join two rows, the file is refused" {
 expect read(header + "a,2026-01-01,check,gauge,block\n") fails BadLine { line: 2, .. }
 expect read(header + "a,2026-01-01,measurement,gauge,,,b\n") fails BadLine { line: 2, .. }
 expect read("id,date,kind,instrument,standard,result, Result\n") fails BadLine { line: 1, .. }
+expect read("id,date,kind,instrument,standard,result,note,note\n") fails BadLine { line: 1, .. }
 expect read("") fails BadLine { line: 1, reason: "there's no id column" }
 
 expect read("id,date,kind,instrument,standard\n") fails BadLine {
