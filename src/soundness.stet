@@ -88,7 +88,6 @@ proof fn round_stays_cautious(before: [Verdict], after: [Verdict]) {
       rules.is_warier(after, other)
     }
   } by {
-    prove rules.have_same_comparisons(before, other)
     rules.wariness_keeps_chains(before, other)
   }
 }
