@@ -13,6 +13,11 @@
   exit code at 0, and only the lists at the report's end show it. Even they miss a second name that
   has both a calibration and a use of its own, such as GB-1 and GB1, unless the two differ only in
   case. A register of the lab's instruments would catch every such slip.
+- **Should a standard with no records be trusted?** It is, as the outside standard at the top of a
+  chain has to be. So a pass against an uncalibrated or misspelled one counts, and can shorten doubt.
+  Only the report's list of names with no calibration shows that.
+- **Do other projects need the library?** Only modules in this one can import it. It would have to
+  become a package for `stet add` to accept it.
 
 ## Rules that must always hold
 1. No measurement that's in doubt is left off my list.
@@ -26,17 +31,16 @@
 8. A circle of comparisons can't vouch for itself.
 9. `--failure` lists everything that would be clear without that failure.
 10. The report has each measurement on my list once, above its own chain.
-11. Two names that look the same are never traced as two instruments.
+11. Two names that look the same, in a way that's listed below, are never traced as two instruments.
 
 ## Other rules
 - With no defensible check on record, doubt reaches back to the instrument's first use.
-- A standard with no records of its own is taken to be sound.
 - Names and ids are compared exactly, including case, after trimming. One with an invisible
   character is refused: a control character, a soft hyphen, a joiner, any space but the plain one,
   or a code point that's private or unassigned.
 - Two names for instruments that look the same but are typed differently are refused: omega and the
   ohm sign, é as one character and as two, a Latin and a Cyrillic B, a hyphen and a dash, or one
-  space and two. src/look_alike.stet has the list.
+  space and two. src/look_alike.stet has the list. Two ids like that are two records.
 - A record that's repeated exactly counts once. Two different records with one id are refused, and
   so is an instrument that's its own standard.
 - Columns may come in any order, and others are ignored. Headings, kinds and results may be in any
